@@ -1,0 +1,19 @@
+// Builds courses and runs for the other modules' tests.
+import ./runs { Course, Run }
+import ./times { Seconds, TimeOfDay }
+
+// `codes` has the controls between the start and the finish, such as "31 32".
+pub fn course(codes: Str) -> Frozen<Course> {
+  Frozen.of(Course { name: codes, controls: "start {codes} finish".words().map(code => "{code}") })
+}
+
+// Returns a run with these leg times, which lacks the punches at the positions in `missed`.
+pub fn run(codes: Str, legs: [Int], missed: [Int] = [], start: TimeOfDay? = none) -> Run {
+  var punches: List<Seconds?> = [0], elapsed = 0
+  for index, seconds in legs {
+    elapsed += seconds
+    punches.push(if missed.has(index + 1) { none } else { elapsed })
+  }
+
+  Run("runner", course(codes), start, punches) catch _ { panic("a leg's time is negative") }
+}
