@@ -1,0 +1,121 @@
+// Reads a results file. It's a CSV in which each course has a heading, and then a row for each of
+// its runners:
+//
+//     Long,start,31,32,finish
+//     Aino Virtanen,10:00,2:10,-,9:45
+import csv
+import unicode
+import ./runs { Course, Run }
+import ./times { Seconds, TimeOfDay }
+
+pub data BadLine { line: Size, problem: Problem }
+
+pub type Problem =
+  | not_csv(message: Text)
+  | no_heading
+  | no_finish
+  | no_name
+  | blank_code
+  | wrong_time_count(expected: Int)
+  | bad_start(cell: Text)
+  | bad_time(control: Text, cell: Text)
+  | out_of_order(control: Text)
+
+pub fn Problem.message(self) -> Text {
+  match self {
+    :not_csv(message) => message
+    :no_heading => "expected a course's heading first, such as Long,start,31,32,finish"
+    :no_finish => "a course's heading has to end with finish"
+    :no_name => "the name is blank"
+    :blank_code => "a control's code is blank"
+    :wrong_time_count(expected) =>
+      "expected a start and {expected.with_noun("time", "times")}, with - for a missing punch"
+    :bad_start(cell) => "the start, \"{cell}\", isn't a time of day such as 10:05 or 10:05:30"
+    :bad_time(control, cell) =>
+      "the time at {control}, \"{cell}\", isn't a time such as 12:34 or 1:02:03"
+    :out_of_order(control) =>
+      "the time at {control} is earlier than the one before it (times count from the start)"
+  }
+}
+
+// Returns the runs in the file's order.
+pub fn parse(bytes: [u8]) -> List<Run> {
+  // Excel saves a Finnish CSV in Windows-1252, which has the same å, ä and ö as Latin-1.
+  text = if bytes.utf8() is some(utf8) { "{utf8}" } else { Text.from_latin1(bytes) }
+  var reader = csv.reader(text, csv.guess_separator(text))
+  var all = List<Run>(), course: Frozen<Course>? = none
+
+  while next_row(edit reader) {
+    cells = reader.row.map(cell => "{unicode.trim(cell)}")
+    if cells.all(cell => cell.is_empty()) { continue }
+
+    {
+      if is_heading(cells) {
+        course = Frozen.of(parse_heading(cells))
+      } else {
+        all.push(parse_run(cells, course else fail Problem.no_heading))
+      }
+    } catch problem {
+      fail BadLine { line: reader.line, problem }
+    }
+  }
+
+  all
+}
+
+fn next_row(edit reader: csv.Reader) -> Bool {
+  reader.next() catch e {
+    fail BadLine { line: e.line, problem: :not_csv("{e.kind.message()}") }
+  }
+}
+
+// A race may have several starts and finishes, such as "start 2", so only the prefix is fixed.
+fn is_heading(cells: [Text]) -> Bool {
+  cells.get(1) is some(cell) and cell.lower_ascii().starts_with("start")
+}
+
+fn parse_heading(cells: [Text]) -> Course {
+  var controls = cells[1..].map(code => unicode.name_key(code))
+
+  // A spreadsheet pads every row to the width of the longest course.
+  while controls.last() == "" { _ = controls.pop() }
+
+  if cells[0].is_empty() { fail Problem.no_name }
+  if controls.has("") { fail Problem.blank_code }
+  if not controls[controls.size - 1].starts_with("finish") { fail Problem.no_finish }
+  Course { name: cells[0], controls }
+}
+
+fn parse_run(cells: [Text], course: Frozen<Course>) -> Run {
+  // A row that's a cell short would put every later time on the wrong control.
+  width = 1 + course.controls.size
+  if cells.size < width or cells[width..].any(cell => not cell.is_empty()) {
+    fail Problem.wrong_time_count(course.controls.size - 1)
+  }
+
+  if cells[0].is_empty() { fail Problem.no_name }
+  start = parse_start(cells[1])
+  var punches: List<Seconds?> = [0]
+  for position in 1..course.controls.size {
+    punches.push(parse_punch(cells[1 + position], course.controls[position]))
+  }
+
+  Run(cells[0], course, start, punches) catch e {
+    fail Problem.out_of_order(course.controls[e.position])
+  }
+}
+
+fn parse_start(cell: Str) -> TimeOfDay? {
+  if is_missing(cell) { return none }
+  start = times.parse_time_of_day(cell) else fail Problem.bad_start(cell)
+  start
+}
+
+fn parse_punch(cell: Str, control: Str) -> Seconds? {
+  if is_missing(cell) { return none }
+  time = times.parse_elapsed(cell) else fail Problem.bad_time(control, cell)
+  time
+}
+
+// Timing programs write a missing punch as nothing, or as any number of dashes.
+fn is_missing(cell: Str) -> Bool { cell.bytes.all(byte => byte == '-') }
