@@ -17,3 +17,8 @@ pub fn run(codes: Str, legs: [Int], missed: [Int] = [], start: TimeOfDay? = none
 
   Run("runner", course(codes), start, punches) catch _ { panic("a leg's time is negative") }
 }
+
+// Returns a run with no mistakes for each pace, which is a percentage of the leg times in `legs`.
+pub fn field(codes: Str, legs: [Int], paces: [Int]) -> List<Run> {
+  paces.map(pace => run(codes, legs.map(seconds => seconds * pace / 100)))
+}

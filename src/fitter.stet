@@ -1,0 +1,46 @@
+// Separates each runner's pace from each leg's difficulty, so that a clean leg takes about
+// pace * difficulty seconds. fitter.py answers the port.
+import glue
+import ./runs { Leg, Run }
+import ./times { Seconds }
+
+// With fewer legs than this, a mistake can't be told from a slow pace.
+pub const min_legs_for_pace = 3
+
+// One leg's time, from a punch at each of its ends.
+pub data Timing { leg: Leg, seconds: Seconds }
+pub data Runner { is_finished: Bool, timings: List<Timing> }
+
+pub type Positive = F64 where 0.0 < it <= F64.max_value()
+
+pub data Fit {
+  // There's an item for each runner. 1 is a typical finisher's pace, and 1.2 takes 20% longer.
+  paces: List<Positive?>,
+
+  // The seconds that each leg takes at a pace of 1. A leg with too little evidence is left out.
+  difficulties: Map<Leg, Positive>,
+}
+
+pub port Fitter {
+  fit(runners: [Runner], min_finishers: Int, min_legs: Int) readonly within forever
+    -> ok(Fit) | failed(glue.LibraryError)
+}
+
+pub data FitFailed { message: Text }
+
+pub fn fit(race: [Run], min_finishers: Int) -> Fit {
+  runners = race.map(run => Runner { is_finished: run.is_finished(), timings: timings(run) })
+  match Fitter.fit(runners, min_finishers, min_legs_for_pace) {
+    :ok(fitted) => fitted
+    :failed(e) => fail FitFailed { message: e.message }
+    :timed_out | :canceled | :malformed => fail FitFailed { message: "Python didn't answer" }
+  }
+}
+
+// A merged split is no evidence about any one of its legs, so it's left out. So is a split of no
+// time at all, which says nothing about pace.
+fn timings(run: Run) -> List<Timing> {
+  run.splits
+    .filter(split => not split.is_merged() and split.seconds > 0)
+    .map(split => Timing { leg: run.course.leg(split.from), seconds: split.seconds })
+}

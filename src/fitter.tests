@@ -1,0 +1,63 @@
+// These tests call the real Python.
+import ./samples
+
+const codes = "31 32 33"
+const legs = [100, 200, 300, 400]
+
+// The geometric mean of these paces is 100%.
+fn field() -> List<Run> { samples.field(codes, legs, [50, 80, 100, 125, 200]) }
+
+// Returns the seconds that the fit expects a runner to take between two controls.
+fn Fit.expected(self, runner: Size, origin: Str, target: Str) -> Int? {
+  ((try @paces[runner]) * (try @difficulties.get(Leg { origin, target }))).round().to_int()
+}
+
+test "exact times give back their paces and difficulties" {
+  fitted = fit(field(), 5)
+  expect fitted.paces.map(pace => (pace else 0.0).to_fixed(2))
+    == ["0.50", "0.80", "1.00", "1.25", "2.00"]
+  expect fitted.difficulties.values().map(seconds => seconds.to_fixed(0))
+    == ["100", "200", "300", "400"]
+}
+
+test "a huge mistake moves neither the pace nor the difficulty" {
+  fitted = fit(field() + [samples.run(codes, [100, 9000, 300, 400])], 5)
+  expect fitted.expected(5, "31", "32") == 200
+}
+
+test "a leg needs enough finishers" {
+  expect fit(field(), 5).difficulties.size == 4
+  expect fit(field(), 6).difficulties.is_empty()
+}
+
+test "a merged split is no evidence for its legs" {
+  race = samples.field("31 32 33 34", [100; 5], [100; 4])
+    + [samples.run("31 32 33 34", [100; 5], missed: [1])]
+  expect fit(race, 5).difficulties.keys().map(leg => leg.origin) == ["32", "33", "34"]
+}
+
+test "a runner who gave up has a pace, but is no evidence" {
+  race = field() + [samples.run(codes, [150, 300, 450, 600], missed: [4])]
+  expect fit(race, 5).expected(5, "31", "32") == 300
+  expect fit(race, 6).difficulties.is_empty()
+}
+
+test "a runner with too few legs has no pace, and is no evidence" {
+  race = field() + [samples.run(codes, legs, missed: [1])]
+  expect fit(race, 5).paces[5] is none
+  expect fit(race, 6).difficulties.is_empty()
+}
+
+test "a runner who runs a leg twice counts once" {
+  expect fit(samples.field("31 32 31 32 31 32", [100; 7], [100; 4]), 5).difficulties.is_empty()
+}
+
+test "a leg that took no time doesn't upset the fit" {
+  fitted = fit(field() + [samples.run(codes, [100, 0, 300, 400])], 5)
+  expect fitted.expected(5, "31", "32") == 200
+}
+
+test "an exception in Python is a failure" {
+  Fitter.fit.answer_next(:failed(glue.LibraryError { message: "overflow" }))
+  expect fit(field(), 5) fails FitFailed { message: "overflow" }
+}
