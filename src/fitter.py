@@ -2,6 +2,7 @@
 from __future__ import annotations
 
 from collections import Counter, defaultdict
+from heapq import heappop, heappush
 from statistics import geometric_mean, median
 from typing import NamedTuple
 
@@ -16,9 +17,14 @@ TOLERANCE = 1e-4
 class Entry(NamedTuple):
     """A runner, with each leg as an (origin, target) tuple, which is quicker to hash than a Leg."""
 
-    index: int
+    course: tuple[str, ...]
     is_finished: bool
     timings: list[tuple[tuple[str, str], int]]
+
+    @staticmethod
+    def of(runner: Runner) -> Entry:
+        timings = [((timing.leg.origin, timing.leg.target), timing.seconds) for timing in runner.timings]
+        return Entry(tuple(runner.controls), runner.is_finished, timings)
 
     def on(self, legs) -> Entry:
         """Returns this runner with only their timings on these legs."""
@@ -26,12 +32,11 @@ class Entry(NamedTuple):
 
 
 def fit(runners: list[Runner], min_finishers: int, min_legs: int) -> Fit:
-    entries = [
-        Entry(index, runner.is_finished, [((t.leg.origin, t.leg.target), t.seconds) for t in runner.timings])
-        for index, runner in enumerate(runners)
-    ]
-    field = usable_evidence([entry for entry in entries if entry.is_finished], min_finishers, min_legs)
-    difficulties = fit_field(field) if field else {}
+    entries = [Entry.of(runner) for runner in runners]
+    evidence = usable_evidence([entry for entry in entries if entry.is_finished], min_finishers, min_legs)
+    difficulties = {}
+    for field, guess in linked_fields(evidence):
+        difficulties |= fit_field(field, guess)
 
     # Those who gave up had no say in the difficulties, but are measured against them.
     measured = [entry.on(difficulties) for entry in entries]
@@ -50,9 +55,57 @@ def usable_evidence(entries, min_finishers, min_legs):
         entries = kept
 
 
-def fit_field(entries):
+def linked_fields(entries):
+    """Yields the runners of each group of courses that shared legs join, and a guess at its difficulties.
+
+    Medians can't find the scale between two courses by themselves. Each course's own legs outvote
+    a shared one, which then looks like a mistake by everyone on the slower course. So each course
+    is first fitted alone, and scaled to agree with the courses before it.
+    """
+    courses = courses_by_size(entries)
+    alone = [polish(course, [1.0] * len(course)) for course in courses]
+    courses_with = defaultdict(list)
+    for number, difficulties in enumerate(alone):
+        for leg in difficulties:
+            courses_with[leg].append(number)
+
+    reached = set()
+    for first in range(len(courses)):
+        if first in reached:
+            continue
+        reached.add(first)
+        field, guess, waiting = [], {}, [first]
+        while waiting:
+            number = heappop(waiting)  # The largest course goes first, as its fit is the surest.
+            field += courses[number]
+            for leg in add_to_scale(guess, alone[number]):
+                for other in courses_with[leg]:
+                    if other not in reached:
+                        reached.add(other)
+                        heappush(waiting, other)
+        yield field, guess
+
+
+def courses_by_size(entries):
+    """Returns each course's runners, largest course first. The file's order breaks no tie."""
+    courses = defaultdict(list)
+    for entry in entries:
+        courses[entry.course].append(entry)
+    return sorted(courses.values(), key=lambda course: (-len(course), course[0].course))
+
+
+def add_to_scale(known, difficulties):
+    """Adds the legs that `known` lacks, scaled by those that it has. Returns the added legs."""
+    ratios = [known[leg] / difficulty for leg, difficulty in difficulties.items() if leg in known]
+    scale = median(ratios) if ratios else 1.0
+    added = {leg: difficulty * scale for leg, difficulty in difficulties.items() if leg not in known}
+    known.update(added)
+    return added
+
+
+def fit_field(entries, guess):
     """Returns the difficulties, scaled so that the geometric mean of these runners' paces is 1."""
-    difficulties = polish(entries, [1.0] * len(entries))
+    difficulties = polish(entries, [pace_of(entry, guess) for entry in entries])
     scale = geometric_mean(pace_of(entry, difficulties) for entry in entries)
     return {leg: difficulty * scale for leg, difficulty in difficulties.items()}
 

@@ -9,12 +9,13 @@ pub const min_legs_for_pace = 3
 
 // One leg's time, from a punch at each of its ends.
 pub data Timing { leg: Leg, seconds: Seconds }
-pub data Runner { is_finished: Bool, timings: List<Timing> }
+pub data Runner { controls: List<Text>, is_finished: Bool, timings: List<Timing> }
 
 pub type Positive = F64 where 0.0 < it <= F64.max_value()
 
 pub data Fit {
-  // There's an item for each runner. 1 is a typical finisher's pace, and 1.2 takes 20% longer.
+  // There's an item for each runner. 1 is the pace of a typical finisher on the courses that shared
+  // legs join to theirs, and 1.2 takes 20% longer.
   paces: List<Positive?>,
 
   // The seconds that each leg takes at a pace of 1. A leg with too little evidence is left out.
@@ -29,7 +30,12 @@ pub port Fitter {
 pub data FitFailed { message: Text }
 
 pub fn fit(race: [Run], min_finishers: Int) -> Fit {
-  runners = race.map(run => Runner { is_finished: run.is_finished(), timings: timings(run) })
+  runners = race.map(run => Runner {
+    controls: run.course.controls,
+    is_finished: run.is_finished(),
+    timings: timings(run),
+  })
+
   match Fitter.fit(runners, min_finishers, min_legs_for_pace) {
     :ok(fitted) => fitted
     :failed(e) => fail FitFailed { message: e.message }

@@ -61,3 +61,40 @@ test "an exception in Python is a failure" {
   Fitter.fit.answer_next(:failed(glue.LibraryError { message: "overflow" }))
   expect fit(field(), 5) fails FitFailed { message: "overflow" }
 }
+
+test "courses share their evidence about a leg" {
+  race = samples.field("31 32 33 41", [100; 5], [100; 3])
+    + samples.field("31 32 33 51", [100; 5], [150; 2])
+  fitted = fit(race, 5)
+  expect fitted.difficulties.keys().map(leg => leg.target) == ["31", "32", "33"]
+  expect fitted.expected(4, "31", "32") == 150
+}
+
+test "a leg in the other direction is a different leg" {
+  race = samples.field("31 32 33 34", [100; 5], [100; 3])
+    + samples.field("34 33 32 31", [100; 5], [100; 3])
+  expect fit(race, 5).difficulties.is_empty()
+}
+
+test "a slow course that shares one leg with a fast course is just slow" {
+  race = samples.field("31 41 42 43", [100, 200, 300, 200, 100], [100; 9])
+    + samples.field("31 51 52 53", [100, 300, 100, 300, 200], [200; 5])
+  fitted = fit(race, 5)
+  expect fitted.expected(0, "start", "31") == 100 and fitted.expected(9, "start", "31") == 200
+  expect fitted.expected(9, "51", "52") == 200
+}
+
+test "courses are linked through a third" {
+  race = samples.field("31 41 42 43", [100; 5], [100; 9])
+    + samples.field("61 62 63 53", [100; 5], [300; 7])
+    + samples.field("31 51 52 53", [100; 5], [200; 5])
+  fitted = fit(race, 5)
+  expect fitted.expected(9, "53", "finish") == 300 and fitted.expected(16, "53", "finish") == 200
+  expect fitted.expected(9, "start", "31") == 300
+}
+
+test "courses that share no leg each have their own typical pace" {
+  race = field() + samples.field("41 42 43", legs, [300; 5])
+  expect fit(race, 5).paces.map(pace => (pace else 0.0).to_fixed(2))
+    == ["0.50", "0.80", "1.00", "1.25", "2.00", "1.00", "1.00", "1.00", "1.00", "1.00"]
+}
