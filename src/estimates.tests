@@ -1,0 +1,78 @@
+import ./fitter { Fit, Fitter }
+import ./samples
+
+const codes = "31 32 33 34"
+const legs = [100, 200, 300, 200, 100]
+
+// Estimates a run in a race with five others, who make no mistakes.
+fn among_others(run: Run) -> Estimate {
+  for_race([run] + samples.field(codes, legs, [80, 90, 100, 110, 120]), 5)[0]
+}
+
+fn Estimate.losses(self) -> List<Int> { @splits.map(judged => judged.lost()) }
+
+test "a mistake has to be both 15 seconds and 15%" {
+  expect loss(54, 40) == 0 and loss(55, 40) == 15
+  expect loss(229, 200) == 0 and loss(230, 200) == 30
+  expect loss(100, 200) == 0
+}
+
+test "an isolated mistake comes off the clean time" {
+  estimate = among_others(samples.run(codes, [100, 200, 420, 200, 100]))
+  expect estimate.losses() == [0, 0, 120, 0, 0]
+  expect estimate.lost == 120 and estimate.clean_time == 900
+}
+
+test "being slow on every leg isn't a mistake" {
+  estimate = among_others(samples.run(codes, [300, 600, 900, 600, 300]))
+  expect estimate.lost == 0 and estimate.clean_time == 2700
+}
+
+test "a slow runner's mistake is measured at their own pace" {
+  expect among_others(samples.run(codes, [200, 500, 600, 400, 200])).losses() == [0, 100, 0, 0, 0]
+}
+
+test "a leg that's slow for everyone isn't a mistake" {
+  race = samples.field(codes, [100, 100, 2000, 100, 100], [80, 90, 100, 110, 120])
+  expect for_race(race, 5).all(estimate => estimate.lost == 0)
+}
+
+test "a merged split has one loss" {
+  estimate = among_others(samples.run(codes, [100, 260, 360, 200, 100], missed: [2]))
+  expect estimate.losses() == [0, 120, 0, 0] and estimate.clean_time == 900
+}
+
+test "a leg with too few finishers counts as it was run" {
+  estimate = among_others(samples.run("31 32 33 99", [100, 260, 300, 5000, 100]))
+  expect estimate.splits[3].verdict == :too_few_finishers
+  expect estimate.losses() == [0, 60, 0, 0, 0] and estimate.clean_time == 5700
+}
+
+test "a merged split needs enough finishers on each of its legs" {
+  estimate = among_others(samples.run("{codes} 99", [100, 200, 300, 900, 100, 100], missed: [4]))
+  expect estimate.splits[3].verdict == :too_few_finishers
+}
+
+test "a runner with only a finish time has no pace" {
+  estimate = among_others(samples.run(codes, [900; 5], missed: [1, 2, 3, 4]))
+  expect estimate.splits[0].verdict == :no_pace and estimate.clean_time == 4500
+}
+
+test "a runner who gave up has losses, but no clean time" {
+  estimate = among_others(samples.run(codes, [100, 200, 300, 900, 100], missed: [5]))
+  expect estimate.losses() == [0, 0, 0, 700] and estimate.clean_time is none
+}
+
+fn fit_with(pace: Positive) -> Fit {
+  Fit { paces: [pace], difficulties: Map.of_pairs([(Leg { origin: "start", target: "31" }, 10.0)]) }
+}
+
+test "Python can't give an estimate to a leg with too few finishers" {
+  Fitter.fit.answer_next(:ok(fit_with(1.0)))
+  expect for_race([samples.run(codes, legs)], 5)[0].splits[0].verdict == :too_few_finishers
+}
+
+test "an absurd expected time is a failure" {
+  Fitter.fit.answer_next(:ok(fit_with(1e300)))
+  expect for_race([samples.run(codes, legs)], 1) fails FitFailed { .. }
+}
