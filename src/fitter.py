@@ -8,10 +8,16 @@ from typing import NamedTuple
 
 from stet import Fit, Leg, Runner
 
-MAX_ROUNDS = 50
+MAX_MEDIAN_ROUNDS = 50
+
+# A time on the edge of being clean can go in and out forever, so these rounds needn't settle.
+MAX_CLEAN_ROUNDS = 5
 
 # The fit has settled when a round moves no pace by more than this part of itself.
 TOLERANCE = 1e-4
+
+# A value that's within this factor of the median is taken to have no mistake in it.
+CLEAN_FACTOR = 1.15
 
 
 class Entry(NamedTuple):
@@ -40,7 +46,10 @@ def fit(runners: list[Runner], min_finishers: int, min_legs: int) -> Fit:
 
     # Those who gave up had no say in the difficulties, but are measured against them.
     measured = [entry.on(difficulties) for entry in entries]
-    paces = [pace_of(entry, difficulties) if len(entry.timings) >= min_legs else None for entry in measured]
+    paces = [
+        pace_of(entry, difficulties, clean_mean) if len(entry.timings) >= min_legs else None
+        for entry in measured
+    ]
     return Fit(paces, {Leg(*leg): difficulty for leg, difficulty in difficulties.items()})
 
 
@@ -63,7 +72,7 @@ def linked_fields(entries):
     is first fitted alone, and scaled to agree with the courses before it.
     """
     courses = courses_by_size(entries)
-    alone = [polish(course, [1.0] * len(course)) for course in courses]
+    alone = [fit_alone(course) for course in courses]
     courses_with = defaultdict(list)
     for number, difficulties in enumerate(alone):
         for leg in difficulties:
@@ -104,23 +113,32 @@ def add_to_scale(known, difficulties):
 
 
 def fit_field(entries, guess):
-    """Returns the difficulties, scaled so that the geometric mean of these runners' paces is 1."""
-    difficulties = polish(entries, [pace_of(entry, guess) for entry in entries])
-    scale = geometric_mean(pace_of(entry, difficulties) for entry in entries)
+    """Returns the difficulties, scaled so that the geometric mean of these runners' paces is 1.
+
+    Medians come first, since the size of a mistake doesn't move them. But mistakes only ever add
+    time, so a median is still a little slow, and the last rounds leave the mistakes out.
+    """
+    paces = [pace_of(entry, guess, median) for entry in entries]
+    paces, _ = polish(entries, paces, median, MAX_MEDIAN_ROUNDS)
+    paces, difficulties = polish(entries, paces, clean_mean, MAX_CLEAN_ROUNDS)
+    scale = geometric_mean(paces)
     return {leg: difficulty * scale for leg, difficulty in difficulties.items()}
 
 
-def polish(entries, paces):
-    """Fits difficulties and paces in turn, starting from these paces. Returns the difficulties.
+def fit_alone(course):
+    """Returns one course's difficulties, on a scale of its own."""
+    _, difficulties = polish(course, [1.0] * len(course), median, MAX_MEDIAN_ROUNDS)
+    return difficulties
 
-    Both are medians, so a mistake moves neither, however large it is.
-    """
-    for _ in range(MAX_ROUNDS):
-        difficulties = {leg: median(times) for leg, times in times_at_unit_pace(entries, paces).items()}
-        previous, paces = paces, [pace_of(entry, difficulties) for entry in entries]
+
+def polish(entries, paces, average, max_rounds):
+    """Fits difficulties and paces in turn, starting from these paces, and returns both."""
+    for _ in range(max_rounds):
+        difficulties = {leg: average(times) for leg, times in times_at_unit_pace(entries, paces).items()}
+        previous, paces = paces, [pace_of(entry, difficulties, average) for entry in entries]
         if all(abs(new / old - 1) < TOLERANCE for old, new in zip(previous, paces)):
             break
-    return difficulties
+    return paces, difficulties
 
 
 def times_at_unit_pace(entries, paces):
@@ -132,5 +150,12 @@ def times_at_unit_pace(entries, paces):
     return times
 
 
-def pace_of(entry, difficulties):
-    return median(seconds / difficulties[leg] for leg, seconds in entry.timings)
+def pace_of(entry, difficulties, average):
+    return average([seconds / difficulties[leg] for leg, seconds in entry.timings])
+
+
+def clean_mean(values):
+    """Returns the geometric mean of the values that are near their median."""
+    middle = median(values)
+    near = [value for value in values if middle / CLEAN_FACTOR <= value <= middle * CLEAN_FACTOR]
+    return geometric_mean(near) if near else middle  # An even count's median can be far from them all.
