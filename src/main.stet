@@ -1,18 +1,23 @@
-// minutes [FILE]
+// minutes [--min-finishers N] [FILE]
 //
 // Reads an orienteering race's results, and prints where each runner lost time.
 import cli
 import io
 import system
+import ./estimates
 import ./report
 import ./results
 
 // Estimates the time that each orienteer lost to mistakes, from a CSV of punch times.
 data Options {
-  file: cli.File?,  // the results, or standard input if it's left out
+  file: cli.File?,                  // the results, or standard input if it's left out
+  min_finishers: MinFinishers = 5,  // the finishers that a leg needs for an estimate
 }
 
-Options is cli.Cli { file as "FILE" }
+// With only two times, there's no telling which is the normal one.
+type MinFinishers = Int where it >= 3
+
+Options is cli.Cli { file as "FILE", min_finishers as "--min-finishers N" }
 
 data Failure { exit_code: u8, message: Text }
 
@@ -33,7 +38,11 @@ fn run(options: Options) {
     fail Failure { exit_code: bad_results, message: "there are no runners" }
   }
 
-  output = race.map(each => report.runner_sheet(each)).join("\n")
+  all = estimates.for_race(race, options.min_finishers) catch e {
+    fail Failure { exit_code: bad_results, message: "the times couldn't be fitted: {e.message}" }
+  }
+
+  output = all.map(estimate => report.runner_sheet(estimate)).join("\n")
   io.with_stdout(print => print(output)) catch e {
     fail Failure { exit_code: incomplete, message: "the output is incomplete: {e}" }
   }

@@ -2,32 +2,97 @@
 import server/scenarios { CommandResult, run_command, start_command }
 
 const race = """
-  Long,start,31,32,finish
-  Aino,10:00,2:10,5:00,9:45
-  Eero,10:02,-,5:30,-
+  Long,start,31,32,33,34,finish
+  Aino,10:00,1:40,5:00,12:00,15:20,17:00
+  Eero,10:10,1:20,4:00,8:00,10:40,12:00
+  Helmi,10:20,2:05,6:15,12:30,16:40,18:45
+  Onni,10:30,1:40,5:00,10:00,13:20,15:00
+  Veikko,10:40,1:40,-,11:00,14:20,16:00
+  Sanni,10:50,1:40,5:00,10:00,20:00,-
+  Ilmari,11:00,-,-,-,-,20:00
+  Short,start,31,32,33,50,finish
+  Lumi,11:10,1:40,5:30,10:30,11:00,12:00
   """
 
 fn with_tool(scene: fn()) {
   scenarios.run(main, autostart: false, files: [("race.csv", race)], scene)
 }
 
-test "each runner gets a sheet" with scenarios {
+// Returns the part of the report that starts with this title.
+fn section(title: Str) -> Text {
+  result = run_command("--min-finishers 4 race.csv")
+  expect result.exit_code == 0 and result.stderr == ""
+  found = result.stdout.split_text("\n\n").first_where(part => part.starts_with(title))
+  (found else panic("there's no such section")).trim_end()
+}
+
+test "a sheet has the losses by leg, and the clean time" with scenarios {
   with_tool(() => {
-    expect run_command("race.csv").stdout == """
+    expect section("Aino") == """
       Aino (Long)
-      Recorded 9:45
-      Leg  Controls   Time
-        1  start-31   2:10
-        2  31-32      2:50
-        3  32-finish  4:45
-
-      Eero (Long)
-      Did not finish
-      Leg  Controls  Time
-      1-2  start-32  5:30  no punch at 31
-
+      Recorded 17:00 = clean run 15:00 + lost 2:00
+      Pace: the same as a typical finisher's
+      Leg  Controls   Time  Expected  Lost
+        1  start-31   1:40      1:40
+        2  31-32      3:20      3:20
+        3  32-33      7:00      5:00  2:00
+        4  33-34      3:20      3:20
+        5  34-finish  1:40      1:40
       """
-    expect run_command("", input: race) == run_command("race.csv")
+    expect section("Eero").contains("Pace: 20% less time per leg than a typical finisher")
+    expect section("Helmi").contains("clean run 18:45 + lost 0:00\nPace: 25% more time")
+  })
+}
+
+test "a missing punch shows as one merged split" with scenarios {
+  with_tool(() => {
+    expect section("Veikko") == """
+      Veikko (Long)
+      Recorded 16:00 = clean run 16:00 + lost 0:00
+      Pace: the same as a typical finisher's
+      Leg  Controls   Time  Expected  Lost
+        1  start-31   1:40      1:40
+      2-3  31-33      9:20      8:20        no punch at 32
+        4  33-34      3:20      3:20
+        5  34-finish  1:40      1:40
+      """
+  })
+}
+
+test "a split with no estimate says why" with scenarios {
+  with_tool(() => {
+    expect section("Lumi") == """
+      Lumi (Short)
+      Recorded 12:00 = clean run 11:30 + lost 0:30, with no estimate for 2 splits
+      Pace: the same as a typical finisher's
+      Leg  Controls   Time  Expected  Lost
+        1  start-31   1:40      1:40
+        2  31-32      3:50      3:20  0:30
+        3  32-33      5:00      5:00
+        4  33-50      0:30         ?     ?  too few finishers
+        5  50-finish  1:00         ?     ?  too few finishers
+      """
+    expect section("Ilmari") == """
+      Ilmari (Long)
+      Recorded 20:00, with no estimate for any split
+      Leg  Controls       Time  Expected  Lost
+      1-5  start-finish  20:00         ?     ?  no punch at 31, 32, 33, 34; too few splits to find a pace
+      """
+  })
+}
+
+test "a runner who gave up still sees their losses" with scenarios {
+  with_tool(() => {
+    expect section("Sanni").starts_with("Sanni (Long)\nDid not finish\n")
+    expect section("Sanni").ends_with("4  33-34     10:00      3:20  6:40")
+  })
+}
+
+test "a leg needs five finishers unless the user says otherwise" with scenarios {
+  with_tool(() => {
+    expect run_command("", input: race) == run_command("--min-finishers 5 race.csv")
+    expect not run_command("--min-finishers 7 race.csv").stdout.contains("clean run")
+    expect run_command("--min-finishers 2 race.csv").exit_code == 2
   })
 }
 

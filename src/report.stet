@@ -1,33 +1,72 @@
 // Lays out the text that the command prints.
 import printf
 import unicode
-import ./runs { Run, Split }
+import ./estimates { Estimate, JudgedSplit }
+import ./runs { Course }
 import ./times
 
-pub fn runner_sheet(run: Run) -> Text {
-  var rows: List<List<Text>> = [["Leg", "Controls", "Time"]]
-  for split in run.splits {
-    rows.push([
-      leg_numbers(split.from, split.to),
-      "{run.course.controls[split.from]}-{run.course.controls[split.to]}",
-      times.format(split.seconds),
-      missing_punches(run, split),
-    ])
+pub fn runner_sheet(estimate: Estimate) -> Text {
+  run = estimate.run
+  var rows: List<List<Text>> = [["Leg", "Controls", "Time", "Expected", "Lost"]]
+  for judged in estimate.splits { rows.push(split_row(run.course, judged)) }
+
+  var sheet = line("{run.name} ({run.course.name})") + line(total(estimate))
+  if estimate.pace is some(pace) { sheet.add(line("Pace: {describe_pace(pace)}")) }
+  sheet.add(unicode.format_table(rows, [:right, :left, :right, :right, :right]))
+  sheet
+}
+
+fn total(estimate: Estimate) -> Text {
+  (some(recorded), some(clean)) =
+    (estimate.run.recorded_time(), estimate.clean_time) else return "Did not finish"
+
+  sum = "Recorded {times.format(recorded)}"
+  unjudged = unjudged_count(estimate)
+  if unjudged == estimate.splits.size { return "{sum}, with no estimate for any split" }
+
+  caveat = if unjudged == 0 {
+    ""
+  } else {
+    ", with no estimate for {unjudged.with_noun("split", "splits")}"
   }
 
-  line("{run.name} ({run.course.name})")
-    + line(total(run))
-    + unicode.format_table(rows, [:right, :left, :right])
+  "{sum} = clean run {times.format(clean)} + lost {times.format(estimate.lost)}{caveat}"
 }
 
-fn total(run: Run) -> Text {
-  recorded = run.recorded_time() else return "Did not finish"
-  "Recorded {times.format(recorded)}"
+fn unjudged_count(estimate: Estimate) -> Size {
+  estimate.splits.count(judged => judged.verdict is not :expected(_))
 }
 
-fn missing_punches(run: Run, split: Split) -> Text {
-  if not split.is_merged() { return "" }
-  "no punch at {run.course.controls[split.from + 1..split.to].join(", ")}"
+fn describe_pace(pace: F64) -> Text {
+  percent = ((pace - 1.0).abs() * 100.0).to_fixed(0)
+  if percent == "0" { return "the same as a typical finisher's" }
+  "{percent}% {if pace > 1.0 { "more" } else { "less" }} time per leg than a typical finisher"
+}
+
+fn split_row(course: Course, judged: JudgedSplit) -> List<Text> {
+  split = judged.split
+  var expected = "?", lost = "?", remarks = List<Text>()
+  if split.is_merged() {
+    remarks.push("no punch at {course.controls[split.from + 1..split.to].join(", ")}")
+  }
+
+  match judged.verdict {
+    :expected(seconds) => {
+      expected = times.format(seconds)
+      lost = if judged.lost() > 0 { times.format(judged.lost()) } else { "" }
+    }
+    :too_few_finishers => remarks.push("too few finishers")
+    :no_pace => remarks.push("too few splits to find a pace")
+  }
+
+  [
+    leg_numbers(split.from, split.to),
+    "{course.controls[split.from]}-{course.controls[split.to]}",
+    times.format(split.seconds),
+    expected,
+    lost,
+    remarks.join("; "),
+  ]
 }
 
 // Numbers the legs between two positions. Leg 1 leaves the start.
