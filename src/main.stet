@@ -5,6 +5,7 @@ import cli
 import io
 import system
 import ./estimates
+import ./packs
 import ./report
 import ./results
 
@@ -42,8 +43,13 @@ fn run(options: Options) {
     fail Failure { exit_code: bad_results, message: "the times couldn't be fitted: {e.message}" }
   }
 
-  output = all.map(estimate => report.runner_sheet(estimate)).join("\n")
-  io.with_stdout(print => print(output)) catch e {
+  visits = packs.Visits(race)
+  io.with_stdout(print => {
+    for runner, estimate in all {
+      if runner > 0 { print("\n") }
+      print(report.runner_sheet(estimate, packs.stretches(race, visits, runner), race))
+    }
+  }) catch e {
     fail Failure { exit_code: incomplete, message: "the output is incomplete: {e}" }
   }
 }

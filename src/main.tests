@@ -88,6 +88,34 @@ test "a runner who gave up still sees their losses" with scenarios {
   })
 }
 
+test "a sheet says who the runner was with" with scenarios {
+  with_tool(() => {
+    input = """
+      Long,start,31,32,33,finish
+      Aino,10:00,4:00,6:00,8:00,10:00
+      Onni,10:02,2:05,4:05,6:05,9:00
+      Eero,10:02,2:00,4:00,6:00,8:00
+      """
+    expect run_command("", input: input).stdout.lines().filter(line => line.starts_with("Together"))
+      == [
+        "Together on legs 2-3 with Onni",
+        "Together on legs 2-4 with Eero",
+        "Together on legs 1-3 with Eero",
+        "Together on legs 2-3 with Aino",
+        "Together on legs 1-3 with Onni",
+        "Together on legs 2-4 with Aino",
+      ]
+  })
+}
+
+test "a large pack is counted, and not listed in full" with scenarios {
+  with_tool(() => {
+    var input = "Relay,start,31,finish\n"
+    for name in "G F E D C B A".words() { input.add("{name},23:00,2:00,4:00\n") }
+    expect run_command("", input: input).stdout.ends_with("legs 1-2 with B; C; D; E and 2 others\n")
+  })
+}
+
 test "a leg needs five finishers unless the user says otherwise" with scenarios {
   with_tool(() => {
     expect run_command("", input: race) == run_command("--min-finishers 5 race.csv")

@@ -2,10 +2,14 @@
 import printf
 import unicode
 import ./estimates { Estimate, JudgedSplit }
-import ./runs { Course }
+import ./packs { Stretch }
+import ./runs { Course, Run }
 import ./times
 
-pub fn runner_sheet(estimate: Estimate) -> Text {
+// After a mass start, a runner can have hundreds of companions.
+const max_names = 4
+
+pub fn runner_sheet(estimate: Estimate, stretches: [Stretch], race: [Run]) -> Text {
   run = estimate.run
   var rows: List<List<Text>> = [["Leg", "Controls", "Time", "Expected", "Lost"]]
   for judged in estimate.splits { rows.push(split_row(run.course, judged)) }
@@ -13,6 +17,10 @@ pub fn runner_sheet(estimate: Estimate) -> Text {
   var sheet = line("{run.name} ({run.course.name})") + line(total(estimate))
   if estimate.pace is some(pace) { sheet.add(line("Pace: {describe_pace(pace)}")) }
   sheet.add(unicode.format_table(rows, [:right, :left, :right, :right, :right]))
+  for (from, to), shared in stretches.sorted_by(span).group_by(span) {
+    sheet.add(line("Together on legs {leg_numbers(from, to)} with {companions(shared, race)}"))
+  }
+
   sheet
 }
 
@@ -67,6 +75,15 @@ fn split_row(course: Course, judged: JudgedSplit) -> List<Text> {
     lost,
     remarks.join("; "),
   ]
+}
+
+fn span(stretch: Stretch) -> (Size, Size) { (stretch.from, stretch.to) }
+
+fn companions(stretches: [Stretch], race: [Run]) -> Text {
+  names = stretches.map(stretch => race[stretch.companion.runner].name[..]).sorted()
+  listed = names.first_items(max_names).join("; ")  // A name may have a comma in it.
+  if names.size <= max_names { return listed }
+  "{listed} and {(names.size - max_names).with_noun("other", "others")}"
 }
 
 // Numbers the legs between two positions. Leg 1 leaves the start.
