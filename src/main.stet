@@ -45,8 +45,9 @@ fn run(options: Options) {
 
   visits = packs.Visits(race)
   io.with_stdout(print => {
+    print(report.overview(all))
     for runner, estimate in all {
-      if runner > 0 { print("\n") }
+      print("\n")
       print(report.runner_sheet(estimate, packs.stretches(race, visits, runner), race))
     }
   }) catch e {

@@ -26,6 +26,22 @@ fn section(title: Str) -> Text {
   (found else panic("there's no such section")).trim_end()
 }
 
+test "the report opens with a table for each course" with scenarios {
+  with_tool(() => {
+    expect section("Course Long") == """
+      Course Long  Recorded  Lost  Clean
+      Eero            12:00  0:00  12:00
+      Onni            15:00  0:00  15:00
+      Veikko          16:00  0:00  16:00  missing punch
+      Aino            17:00  2:00  15:00
+      Helmi           18:45  0:00  18:45
+      Ilmari          20:00     ?      ?
+      Sanni               -               did not finish
+      """
+    expect section("Course Short").ends_with("12:00  0:30  11:30  no estimate for 2 splits")
+  })
+}
+
 test "a sheet has the losses by leg, and the clean time" with scenarios {
   with_tool(() => {
     expect section("Aino") == """

@@ -9,6 +9,38 @@ import ./times
 // After a mass start, a runner can have hundreds of companions.
 const max_names = 4
 
+// Returns a table for each course, with its finishers in order of their recorded times.
+pub fn overview(all: [Estimate]) -> Text {
+  var tables = List<Text>()
+  for name, on_course in all.group_by(estimate => estimate.run.course.name) {
+    var rows: List<List<Text>> = [["Course {name}", "Recorded", "Lost", "Clean"]]
+    for estimate in on_course.sorted_by(finishing_order) { rows.push(overview_row(estimate)) }
+    tables.push(unicode.format_table(rows, [:left, :right, :right, :right]))
+  }
+
+  tables.join("\n")
+}
+
+fn finishing_order(estimate: Estimate) -> (Bool, Int) {
+  if estimate.run.recorded_time() is some(time) { (false, time) } else { (true, 0) }
+}
+
+fn overview_row(estimate: Estimate) -> List<Text> {
+  name = estimate.run.name
+  (some(recorded), some(clean)) = (estimate.run.recorded_time(), estimate.clean_time)
+    else return [name, "-", "", "", "did not finish"]
+
+  var row: List<Text> = [name, times.format(recorded)]
+  unjudged = unjudged_count(estimate)
+  if unjudged == estimate.splits.size { return row + ["?", "?"] }
+
+  row.extend([times.format(estimate.lost), times.format(clean)])
+  var remarks = List<Text>()
+  if estimate.run.splits.any(split => split.is_merged()) { remarks.push("missing punch") }
+  if unjudged > 0 { remarks.push(no_estimate_for(unjudged)) }
+  row + [remarks.join("; ")]
+}
+
 pub fn runner_sheet(estimate: Estimate, stretches: [Stretch], race: [Run]) -> Text {
   run = estimate.run
   var rows: List<List<Text>> = [["Leg", "Controls", "Time", "Expected", "Lost"]]
@@ -32,18 +64,15 @@ fn total(estimate: Estimate) -> Text {
   unjudged = unjudged_count(estimate)
   if unjudged == estimate.splits.size { return "{sum}, with no estimate for any split" }
 
-  caveat = if unjudged == 0 {
-    ""
-  } else {
-    ", with no estimate for {unjudged.with_noun("split", "splits")}"
-  }
-
+  caveat = if unjudged == 0 { "" } else { ", with {no_estimate_for(unjudged)}" }
   "{sum} = clean run {times.format(clean)} + lost {times.format(estimate.lost)}{caveat}"
 }
 
 fn unjudged_count(estimate: Estimate) -> Size {
   estimate.splits.count(judged => judged.verdict is not :expected(_))
 }
+
+fn no_estimate_for(count: Size) -> Text { "no estimate for {count.with_noun("split", "splits")}" }
 
 fn describe_pace(pace: F64) -> Text {
   percent = ((pace - 1.0).abs() * 100.0).to_fixed(0)
