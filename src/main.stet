@@ -1,34 +1,39 @@
-// minutes [--min-finishers N] [FILE]
+// minutes [--runner NAME] [--min-finishers N] [FILE]
 //
 // Reads an orienteering race's results, and prints where each runner lost time.
 import cli
 import io
 import system
+import unicode
 import ./estimates
 import ./packs
 import ./report
 import ./results
+import ./runs { Run }
 
 // Estimates the time that each orienteer lost to mistakes, from a CSV of punch times.
 data Options {
   file: cli.File?,                  // the results, or standard input if it's left out
+  runner: Text?,                    // print only this runner's sheet
   min_finishers: MinFinishers = 5,  // the finishers that a leg needs for an estimate
 }
 
 // With only two times, there's no telling which is the normal one.
 type MinFinishers = Int where it >= 3
 
-Options is cli.Cli { file as "FILE", min_finishers as "--min-finishers N" }
+Options is cli.Cli {
+  file as "FILE", runner as "--runner NAME", min_finishers as "--min-finishers N"
+}
 
 data Failure { exit_code: u8, message: Text }
 
 const bad_results: u8 = 1
-const unreadable: u8 = 2
+const bad_argument: u8 = 2
 const incomplete: u8 = 3
 
 fn run(options: Options) {
   input = io.reader_or_stdin(options.file?.path()).read_all() catch e {
-    fail Failure { exit_code: unreadable, message: "{e}" }
+    fail Failure { exit_code: bad_argument, message: "{e}" }
   }
 
   race = results.parse(input) catch e {
@@ -39,20 +44,36 @@ fn run(options: Options) {
     fail Failure { exit_code: bad_results, message: "there are no runners" }
   }
 
+  chosen = chosen_runners(race, options.runner)
   all = estimates.for_race(race, options.min_finishers) catch e {
     fail Failure { exit_code: bad_results, message: "the times couldn't be fitted: {e.message}" }
   }
 
   visits = packs.Visits(race)
   io.with_stdout(print => {
-    print(report.overview(all))
-    for runner, estimate in all {
-      print("\n")
-      print(report.runner_sheet(estimate, packs.stretches(race, visits, runner), race))
+    if options.runner is none { print(report.overview(all) + "\n") }
+    for index, runner in chosen {
+      if index > 0 { print("\n") }
+      print(report.runner_sheet(all[runner], packs.stretches(race, visits, runner), race))
     }
   }) catch e {
     fail Failure { exit_code: incomplete, message: "the output is incomplete: {e}" }
   }
+}
+
+// Returns the indexes of the runs to print. A name may have several, on different courses.
+fn chosen_runners(race: [Run], name: Text?) -> List<Size> {
+  key = name.map(text => unicode.name_key(text))
+  var chosen = List<Size>()
+  for runner, each in race {
+    if key is none or key == unicode.name_key(each.name) { chosen.push(runner) }
+  }
+
+  if chosen.is_empty() and name is some(unknown) {
+    fail Failure { exit_code: bad_argument, message: "there's no runner named \"{unknown}\"" }
+  }
+
+  chosen
 }
 
 fn main() -> u8 {

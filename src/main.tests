@@ -140,6 +140,21 @@ test "a leg needs five finishers unless the user says otherwise" with scenarios 
   })
 }
 
+test "one runner's sheet still uses everyone's times" with scenarios {
+  with_tool(() => {
+    expect run_command("--min-finishers 4 --runner aino race.csv").stdout == section("Aino") + "\n"
+    expect run_command("--runner Ain race.csv")
+      == CommandResult { exit_code: 2, stderr: "minutes: there's no runner named \"Ain\"\n" }
+  })
+}
+
+test "namesakes each get a sheet" with scenarios {
+  with_tool(() => {
+    result = run_command("--runner MÄKI", input: "A,start,finish\nMäki,,9:00\nMäki,,8:00")
+    expect result.stdout.count("Mäki (A)") == 2
+  })
+}
+
 test "a name can't control the terminal" with scenarios {
   with_tool(() => {
     result = run_command("", input: "A\u{1b}[2J,start,3\u{1b}1,finish\nAino\u{1b}[2J,,-,9:45")
