@@ -76,3 +76,35 @@ test "an absurd expected time is a failure" {
   Fitter.fit.answer_next(:ok(fit_with(1e300)))
   expect for_race([samples.run(codes, legs)], 1) fails FitFailed { .. }
 }
+
+// Few codes make courses share and repeat legs. Times run from nothing to an hour.
+type Code = Int where 31 <= it <= 32
+type LegSeconds = Int where 0 <= it <= 3600
+type Position = Int where 0 <= it <= 12
+data Sketch { legs: [(Code, LegSeconds); 5], missed: [Position; 2] }
+
+fn Sketch.run(self) -> Run {
+  samples.run(
+    @legs.map(((code, _)) => "{code}").join(" "),
+    @legs.map(((_, seconds)) => Int(seconds)) + [30],
+    missed: @missed.map(position => Int(position)),
+  )
+}
+
+// The claims only cover a fit that succeeds.
+test "an odd race can still be fitted" (sketches: List<Sketch>) {
+  expect for_race(sketches.map(sketch => sketch.run()), 3).size == sketches.size
+}
+
+type Pace = Int where 50 <= it <= 400
+
+test "nobody loses time at an even pace, however the courses' paces differ" (
+  long: [Pace; 5],
+  short: [Pace; 5],
+) {
+  race = samples.field(codes, legs, long.map(pace => Int(pace)))
+    + samples.field("31 51 52", [100, 400, 200, 300], short.map(pace => Int(pace)))
+  for estimate in for_race(race, 5) {
+    expect estimate.lost == 0 and estimate.splits.all(judged => judged.verdict is :expected(_))
+  }
+}
