@@ -39,7 +39,8 @@ pub fn fit(race: [Run], min_finishers: Int) -> Fit {
   match Fitter.fit(runners, min_finishers, min_legs_for_pace) {
     :ok(fitted) => fitted
     :failed(e) => fail FitFailed { message: e.message }
-    :timed_out | :canceled | :malformed => fail FitFailed { message: "Python didn't answer" }
+    :malformed => fail FitFailed { message: "Python's answer was broken or out of range" }
+    :timed_out | :canceled => fail FitFailed { message: "Python didn't answer" }
   }
 }
 

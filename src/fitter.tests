@@ -98,3 +98,8 @@ test "courses that share no leg each have their own typical pace" {
   expect fit(race, 5).paces.map(pace => (pace else 0.0).to_fixed(2))
     == ["0.50", "0.80", "1.00", "1.25", "2.00", "1.00", "1.00", "1.00", "1.00", "1.00"]
 }
+
+test "an answer that's out of range isn't reported as no answer" {
+  Fitter.fit.answer_next(:malformed)
+  expect fit(field(), 5) fails FitFailed { message: "Python's answer was broken or out of range" }
+}
