@@ -18,3 +18,22 @@
    one.
 5. Being slow on every leg isn't a mistake, and nor is sharing a leg with a faster course.
 6. I'm only said to have traveled with someone if we were at the same controls at the same time.
+
+## Other rules
+- A runner needs three unmerged splits, on legs with enough finishers, to have a pace. With fewer,
+  they get no estimate and don't count as evidence, so a leg can be short of finishers because of it.
+- A merged split, or a split of 0:00, is no evidence about difficulty or pace.
+- A runner who did not finish gets a pace and losses up to their last punch, but no clean time.
+- A runner with a missing punch is treated as a finisher, and is marked in their course's table. If
+  they really skipped the control, their clean time is for the shorter route.
+- If no split of a run has an estimate, no clean time is shown.
+- A leg has a direction, and a runner who runs it twice is one finisher of it.
+- "A typical finisher" is the geometric mean over all the courses that shared legs join together.
+- The start and the finish count as controls for company. A missing punch ends a stretch.
+- A line about company names at most four runners, and counts the rest.
+- Each row is a separate runner, even if a name repeats. `--runner` ignores case, and prints them all.
+- Headings with the same name share a table, which suits a forked course. Codes ignore case.
+- `--min-finishers` is at least 3.
+- One bad row, such as a time that goes backward, refuses the whole file, with its line number.
+  Fractions of a second are refused, and so is a time over 4 billion seconds.
+- A file that isn't UTF-8 is read as Latin-1.
