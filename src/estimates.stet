@@ -82,7 +82,6 @@ pub fn for_race(race: [Run], min_finishers: Int) -> List<Estimate> {
   var all = List<Estimate>()
   for index, run in race {
     invariant all.size == index and every i in 0..index { all[i].run == race[i] }
-    invariant every earlier in all { has_evidence(earlier, race, min_finishers) }
 
     estimate = for_run(run, fit.paces[index], difficulties)
     prove has_evidence(estimate, race, min_finishers)

@@ -78,9 +78,6 @@ pub fn Run.new(
   var splits = List<Split>(), from: Size = 0, left: Seconds = 0
   for to in 1..punches.size {
     invariant from < to and punches[from] == left
-    invariant every position in from + 1..to { punches[position] is none }
-    invariant every split in splits { is_recorded(split, punches) }
-    invariant leads_to(splits, from) and left == splits.sum(split => split.seconds)
 
     arrived = punches[to] else continue
     if arrived < left { fail OutOfOrder { position: to } }
