@@ -29,6 +29,7 @@ pub data JudgedSplit { split: Split, verdict: Verdict }
 pub fn JudgedSplit.lost(self) -> Seconds {
   claim result <= @split.seconds
   claim @verdict is :expected(_) or result == 0
+  claim if @verdict is :expected(seconds) { result == loss(@split.seconds, seconds) }
 
   if @verdict is :expected(expected) { loss(@split.seconds, expected) } else { 0 }
 }
