@@ -104,6 +104,13 @@ test "a runner who gave up still sees their losses" with scenarios {
   })
 }
 
+test "a runner with no punches has no table" with scenarios {
+  with_tool(() => {
+    expect run_command("--runner Aino", input: "A,start,31,finish\nAino,,,").stdout
+      == "Aino (A)\nDid not finish\n"
+  })
+}
+
 test "a sheet says who the runner was with" with scenarios {
   with_tool(() => {
     input = """

@@ -48,7 +48,10 @@ pub fn runner_sheet(estimate: Estimate, stretches: [Stretch], race: [Run]) -> Te
 
   var sheet = line("{run.name} ({run.course.name})") + line(total(estimate))
   if estimate.pace is some(pace) { sheet.add(line("Pace: {describe_pace(pace)}")) }
-  sheet.add(unicode.format_table(rows, [:right, :left, :right, :right, :right]))
+  if not estimate.splits.is_empty() {
+    sheet.add(unicode.format_table(rows, [:right, :left, :right, :right, :right]))
+  }
+
   for (from, to), shared in stretches.sorted_by(span).group_by(span) {
     sheet.add(line("Together on legs {leg_numbers(from, to)} with {companions(shared, race)}"))
   }
