@@ -77,6 +77,12 @@ test "an absurd expected time is a failure" {
   expect for_race([samples.run(codes, legs)], 1) fails FitFailed { .. }
 }
 
+test "Python has to give exactly one pace for each runner" {
+  count = each(0, 1, 3)
+  Fitter.fit.answer_next(:ok(Fit { ..fit_with(1.0), paces: List.filled(count, 1.0) }))
+  expect for_race(samples.field(codes, legs, [100, 110]), 1) fails FitFailed { .. }
+}
+
 // Few codes make courses share and repeat legs. Times run from nothing to an hour.
 type Code = Int where 31 <= it <= 32
 type LegSeconds = Int where 0 <= it <= 3600

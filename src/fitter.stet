@@ -30,6 +30,8 @@ pub port Fitter {
 pub data FitFailed { message: Text }
 
 pub fn fit(race: [Run], min_finishers: Int) -> Fit {
+  claim if succeeds { result.paces.size == race.size }
+
   runners = race.map(run => Runner {
     controls: run.course.controls,
     is_finished: run.is_finished(),
@@ -37,7 +39,9 @@ pub fn fit(race: [Run], min_finishers: Int) -> Fit {
   })
 
   match Fitter.fit(runners, min_finishers, min_legs_for_pace) {
-    :ok(fitted) => fitted
+    :ok(fitted) if fitted.paces.size == race.size => fitted
+    // With a pace too few or too many, there's no telling whose the others are.
+    :ok(_) => fail FitFailed { message: "Python didn't give one pace for each runner" }
     :failed(e) => fail FitFailed { message: e.message }
     :malformed => fail FitFailed { message: "Python's answer was broken or out of range" }
     :timed_out | :canceled => fail FitFailed { message: "Python didn't answer" }

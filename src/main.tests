@@ -1,5 +1,6 @@
 // These tests run the real main on a simulated machine.
 import server/scenarios { CommandResult, run_command, start_command }
+import ./fitter { Fit, Fitter }
 
 const race = """
   Long,start,31,32,33,34,finish
@@ -177,6 +178,17 @@ test "each failure has its message and exit code" with scenarios {
       == CommandResult { exit_code: 1, stderr: "minutes: there are no runners\n" }
     expect run_command("x")
       == CommandResult { exit_code: 2, stderr: "minutes: \"x\": no such file or folder\n" }
+  })
+}
+
+test "nothing is printed if Python gives the wrong number of paces" with scenarios {
+  count = each(0, 7, 9)  // The race has 8 runners.
+  Fitter.fit.answer_next(:ok(Fit { paces: List.filled(count, 1.0), difficulties: Map() }))
+  with_tool(() => {
+    expect run_command("race.csv") == CommandResult {
+      exit_code: 1,
+      stderr: "minutes: the times couldn't be fitted: Python didn't give one pace for each runner\n",
+    }
   })
 }
 
