@@ -1,7 +1,7 @@
 // Decides what each runner lost on each split. Python only proposes expected times, so the claims
 // here hold whatever it returns.
 import ./finishers
-import ./fitter { FitFailed, Positive }
+import ./fitter { Fit, FitFailed, Positive }
 import ./runs { Leg, Run, Split }
 import ./times { Seconds }
 
@@ -61,6 +61,46 @@ spec fn has_evidence(estimate: Estimate, race: [Run], min_finishers: Int) -> Boo
   }
 }
 
+spec fn has_difficulties(run: Run, split: Split, difficulties: Map<Leg, Positive>) -> Bool {
+  split.to < run.punches.size
+    and every position in split.from..split.to { difficulties.has(run.course.leg(position)) }
+}
+
+// The sum of the difficulties of the legs between two positions, in running order.
+spec fn total_difficulty(run: Run, from: Size, to: Size, difficulties: Map<Leg, Positive>) -> F64 {
+  if to <= from or to >= run.punches.size { return 0.0 }
+  earlier = total_difficulty(run, from, to - 1, difficulties)
+  if difficulties.get(run.course.leg(to - 1)) is some(last) { earlier + last } else { earlier }
+}
+
+// The verdict that a split is owed, or none if its expected time is out of range.
+spec fn due_verdict(
+  run: Run,
+  split: Split,
+  pace: Positive?,
+  difficulties: Map<Leg, Positive>,
+) -> Verdict? {
+  if not has_difficulties(run, split, difficulties) { return :too_few_finishers }
+  own_pace = pace else return :no_pace
+  expected = own_pace * total_difficulty(run, split.from, split.to, difficulties)
+  :expected(try Seconds.of(try expected.round().to_int()))
+}
+
+// The estimate is for a runner at this pace, and each split has the verdict that it's owed.
+spec fn is_judged_at(
+  estimate: Estimate,
+  pace: Positive?,
+  difficulties: Map<Leg, Positive>,
+) -> Bool {
+  identical(estimate.pace, pace) and every judged in estimate.splits {
+    due_verdict(estimate.run, judged.split, pace, difficulties) == judged.verdict
+  }
+}
+
+spec fn is_out_of_range(run: Run, pace: Positive?, difficulties: Map<Leg, Positive>) -> Bool {
+  any split in run.splits { due_verdict(run, split, pace, difficulties) is none }
+}
+
 // Returns an estimate for each run, in the same order.
 pub fn for_race(race: [Run], min_finishers: Int) -> List<Estimate> {
   claim if succeeds {
@@ -72,19 +112,33 @@ pub fn for_race(race: [Run], min_finishers: Int) -> List<Estimate> {
     every estimate in result { has_evidence(estimate, race, min_finishers) }
   }
 
-  fit = fitter.fit(race, min_finishers)
-  counts = finishers.by_leg(race)
-  var difficulties = fit.difficulties
-  difficulties.retain((leg, _) => counts.get(leg) is some(count) and count >= min_finishers)
-  prove every leg: Leg {
-    if difficulties.has(leg) { finishers.count(race, leg) >= min_finishers }
+  // **No estimate is withheld, and each is at the runner's own pace.**
+  claim before supported_fit(asked, least) { identical(asked, race) and least == min_finishers }
+  claim if succeeds {
+    last supported_fit returned fitted
+      and fitted.paces.size == result.size
+      and every i in 0..result.size {
+        is_judged_at(result[i], fitted.paces[i], fitted.difficulties)
+      }
   }
 
+  // A fit is only turned down for an expected time that's out of range.
+  claim if fails {
+    supported_fit failed _
+      or (last supported_fit returned fitted
+        and fitted.paces.size == race.size
+        and any i in 0..race.size {
+          is_out_of_range(race[i], fitted.paces[i], fitted.difficulties)
+        })
+  }
+
+  fit = supported_fit(race, min_finishers)
   var all = List<Estimate>()
   for index, run in race {
     invariant all.size == index and every i in 0..index { all[i].run == race[i] }
+    invariant every i in 0..index { is_judged_at(all[i], fit.paces[i], fit.difficulties) }
 
-    estimate = for_run(run, fit.paces[index], difficulties)
+    estimate = for_run(run, fit.paces[index], fit.difficulties)
     prove has_evidence(estimate, race, min_finishers)
     all.push(estimate)
   }
@@ -92,12 +146,38 @@ pub fn for_race(race: [Run], min_finishers: Int) -> List<Estimate> {
   all
 }
 
-fn for_run(run: Run, pace: Positive?, difficulties: Map<Leg, Positive>) -> Estimate {
-  claim if succeeds { identical(result.run, run) }
+// Returns Python's fit, without the legs that had too few finishers.
+fn supported_fit(race: [Run], min_finishers: Int) -> Fit {
   claim if succeeds {
-    every judged in result.splits {
-      if judged.verdict is :expected(_) { has_difficulties(run, judged.split, difficulties) }
+    every leg: Leg {
+      if result.difficulties.has(leg) { finishers.count(race, leg) >= min_finishers }
     }
+  }
+
+  // Nothing else is left out or changed.
+  claim before fitter.fit(asked, least) { identical(asked, race) and least == min_finishers }
+  claim if fails { fitter.fit failed _ }
+  claim if succeeds {
+    last fitter.fit returned proposed
+      and identical(result.paces, proposed.paces)
+      and every leg: Leg {
+        if finishers.count(race, leg) >= min_finishers {
+          identical(result.difficulties.get(leg), proposed.difficulties.get(leg))
+        }
+      }
+  }
+
+  var fit = fitter.fit(race, min_finishers)
+  counts = finishers.by_leg(race)
+  fit.difficulties.retain((leg, _) => (counts.get(leg) else 0) >= min_finishers)
+  fit
+}
+
+fn for_run(run: Run, pace: Positive?, difficulties: Map<Leg, Positive>) -> Estimate {
+  claim if succeeds {
+    identical(result.run, run) and is_judged_at(result, pace, difficulties)
+  } else {
+    is_out_of_range(run, pace, difficulties)
   }
 
   var splits = List<JudgedSplit>(), lost: Seconds = 0
@@ -111,16 +191,18 @@ fn for_run(run: Run, pace: Positive?, difficulties: Map<Leg, Positive>) -> Estim
   Estimate { run, pace, splits, lost, clean_time }
 }
 
-spec fn has_difficulties(run: Run, split: Split, difficulties: Map<Leg, Positive>) -> Bool {
-  every position in split.from..split.to { difficulties.has(run.course.leg(position)) }
-}
-
 // A merged split is judged whole, against the sum of its legs.
 fn judge(run: Run, split: Split, pace: Positive?, difficulties: Map<Leg, Positive>) -> Verdict {
-  claim if succeeds and result is :expected(_) { has_difficulties(run, split, difficulties) }
+  require split.to < run.punches.size
+  claim match due_verdict(run, split, pace, difficulties) {
+    some(verdict) => succeeds and result == verdict
+    none => fails
+  }
 
   var difficulty = 0.0
   for position in split.from..split.to {
+    invariant identical(difficulty, total_difficulty(run, split.from, position, difficulties))
+
     difficulty += difficulties.get(run.course.leg(position)) else return :too_few_finishers
   }
 

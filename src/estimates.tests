@@ -72,6 +72,20 @@ test "Python can't give an estimate to a leg with too few finishers" {
   expect for_race([samples.run(codes, legs)], 5)[0].splits[0].verdict == :too_few_finishers
 }
 
+test "an expected time is the runner's own pace times its legs' sum, rounded once" {
+  course = samples.course("31 32")
+  difficulties: Map<Leg, Positive> =
+    Map.of_pairs([(course.leg(0), 10.2), (course.leg(1), 20.2), (course.leg(2), 30.5)])
+  Fitter.fit.answer_next(:ok(Fit { paces: [1.0, 2.0, none], difficulties }))
+
+  whole = samples.run("31 32", [60; 3])
+  all = for_race([whole, samples.run("31 32", [60; 3], missed: [1]), whole], 2)
+  verdicts = all.map(estimate => estimate.splits.map(judged => judged.verdict))
+  expect verdicts[0] == [:expected(10), :expected(20), :expected(31)]
+  expect verdicts[1] == [:expected(61), :expected(61)]
+  expect verdicts[2] == [:no_pace, :no_pace, :no_pace]
+}
+
 test "an absurd expected time is a failure" {
   Fitter.fit.answer_next(:ok(fit_with(1e300)))
   expect for_race([samples.run(codes, legs)], 1) fails FitFailed { .. }

@@ -10,6 +10,10 @@ pub data Leg { origin: Text, target: Text }
 
 // Returns the leg that leaves the control at this position.
 pub fn Course.leg(self, position: Size) -> Leg {
+  require position + 1 < @controls.size
+  claim never panics
+  claim result.origin == @controls[position] and result.target == @controls[position + 1]
+
   Leg { origin: @controls[position], target: @controls[position + 1] }
 }
 
