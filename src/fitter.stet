@@ -29,8 +29,39 @@ pub port Fitter {
 
 pub data FitFailed { message: Text }
 
+// The runner is as the race recorded them, with a timing for each single leg that took some time.
+spec fn describes(runner: Runner, run: Run) -> Bool {
+  singles = run.splits.filter(split => split.to - split.from == 1 and split.seconds != 0)
+  runner.controls == run.course.controls
+    and runner.is_finished == (run.last_punched == run.punches.size - 1)
+    and runner.timings.size == singles.size
+    and every i, split in singles {
+      runner.timings[i].seconds == split.seconds
+        and runner.timings[i].leg.origin == run.course.controls[split.from]
+        and runner.timings[i].leg.target == run.course.controls[split.to]
+    }
+}
+
 pub fn fit(race: [Run], min_finishers: Int) -> Fit {
   claim if succeeds { result.paces.size == race.size }
+
+  // **Python sees everyone's real times, in order, and no invented ones.**
+  claim before Fitter.fit(asked, least_finishers, least_legs) {
+    least_finishers == min_finishers
+      and least_legs == 3
+      and asked.size == race.size
+      and every i, run in race { describes(asked[i], run) }
+  }
+
+  // Its answer is passed on unchanged, and a sound one is never refused.
+  claim Fitter.fit.calls.size == 1
+  claim every Fitter.fit(_, _, _) returned answer {
+    if answer is :ok(fitted) and fitted.paces.size == race.size {
+      succeeds and identical(result, fitted)
+    } else {
+      fails
+    }
+  }
 
   runners = race.map(run => Runner {
     controls: run.course.controls,
