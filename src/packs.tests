@@ -38,6 +38,15 @@ test "nobody is placed at a control that they didn't punch" {
   expect shared([steady(0), samples.run(codes, [100; 5], missed: [2], start: 0)]) == [(3, 5, 1)]
 }
 
+test "runners who part and meet again have two stretches" {
+  longer = "{codes} 35"
+  race = [
+    samples.run(longer, [100; 6], start: 0),
+    samples.run(longer, [100, 100, 160, 40, 100, 100], start: 0),
+  ]
+  expect shared(race) == [(0, 2, 1), (4, 6, 1)]
+}
+
 test "a night race may cross midnight" { expect shared([steady(86_395), steady(5)]) == [(0, 5, 1)] }
 
 // Few codes and short legs make meetings common.
@@ -54,7 +63,6 @@ fn Sketch.run(self) -> Run {
   )
 }
 
-// The claims say that what's found is real. This says that nothing is missed or cut short.
 test "the index finds what a search of every pair does" (sketches: [Sketch; 3]) {
   race = sketches.map(sketch => sketch.run())
   var expected = List<(Int, Int, Int)>()
