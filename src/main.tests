@@ -132,6 +132,25 @@ test "a sheet says who the runner was with" with scenarios {
   })
 }
 
+test "a companion is named once, even if two of their laps match" with scenarios {
+  with_tool(() => {
+    input = """
+      One lap,start,31,32,31,finish
+      Aino,10:00,1:05,1:10,1:15,5:00
+      Two laps,start 2,31,32,31,32,31,finish
+      Eero,10:00,1:00,1:05,1:10,1:15,1:20,9:00
+      """
+    expect run_command("--runner Aino", input: input).stdout.ends_with("legs 2-3 with Eero\n")
+  })
+}
+
+test "namesakes are two companions" with scenarios {
+  with_tool(() => {
+    input = "A,start,31,finish\nAino,9:00,2:00,4:00" + "\nEero,9:00,2:00,4:00".repeat(2)
+    expect run_command("--runner Aino", input: input).stdout.ends_with("with Eero; Eero\n")
+  })
+}
+
 test "a large pack is counted, and not listed in full" with scenarios {
   with_tool(() => {
     var input = "Relay,start,31,finish\n"

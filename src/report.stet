@@ -112,7 +112,9 @@ fn split_row(course: Course, judged: JudgedSplit) -> List<Text> {
 fn span(stretch: Stretch) -> (Size, Size) { (stretch.from, stretch.to) }
 
 fn companions(stretches: [Stretch], race: [Run]) -> Text {
-  names = stretches.map(stretch => race[stretch.companion.runner].name[..]).sorted()
+  // On a very short loop, two of a companion's laps can match the same legs.
+  runners = Set.of(stretches.map(stretch => stretch.companion.runner))
+  names = runners.map(runner => race[runner].name[..]).sorted()
   listed = names.first_items(max_names).join("; ")  // A name may have a comma in it.
   if names.size <= max_names { return listed }
   "{listed} and {(names.size - max_names).with_noun("other", "others")}"
