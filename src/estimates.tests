@@ -1,3 +1,4 @@
+import random
 import ./fitter { Fit, Fitter }
 import ./samples
 
@@ -127,4 +128,46 @@ test "nobody loses time at an even pace, however the courses' paces differ" (
   for estimate in for_race(race, 5) {
     expect estimate.lost == 0 and estimate.splits.all(judged => judged.verdict is :expected(_))
   }
+}
+
+// Returns a run with no mistakes, at a pace that's a percentage.
+fn even_run(pace: Int, missed: [Int]) -> Run {
+  times = [100, 200, 300, 200, 100, 300, 200].map(seconds => seconds * pace / 100)
+  samples.run("31 32 33 34 35 36", times, missed)
+}
+
+// The slow runners have times for some legs, and the fast ones for others.
+test "other runners' missing punches don't turn slowness into a mistake" {
+  race = [
+    even_run(140, [2]),
+    even_run(130, [6]),
+    even_run(70, [2, 6]),
+    even_run(190, []),
+    even_run(200, []),
+  ]
+  expect for_race(race, 3).map(estimate => estimate.lost) == [0, 0, 0, 0, 0]
+}
+
+test "at an even pace, each expected time is the real one, whichever punches are missing" {
+  var rng = random.new(1)
+  for _ in 0..300 {
+    race = List.filled_by(7, _ => {
+      even_run(rng.between(50, 400), [1, 2, 3, 4, 5, 6].filter(_ => rng.chance(0.2)))
+    })
+
+    for judged in for_race(race, 3).flat_map(estimate => estimate.splits) {
+      if judged.verdict is :expected(seconds) { expect seconds == judged.split.seconds }
+    }
+  }
+}
+
+test "the order of the runners changes nothing, with mistakes and missing punches" (seed: u64) {
+  var rng = random.new(seed)
+  race = List.filled_by(8, _ => {
+    times = List.filled_by(8, _ => rng.between(100, 200))
+    samples.run("31 32 31 32 33 34 35", times, missed: [rng.between(1, 7)])
+  })
+
+  expect for_race(race, 3).map(estimate => estimate.splits)
+    == for_race(race.reversed(), 3).reversed().map(estimate => estimate.splits)
 }

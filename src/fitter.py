@@ -32,6 +32,9 @@ class Entry(NamedTuple):
         timings = [((timing.leg.origin, timing.leg.target), timing.seconds) for timing in runner.timings]
         return Entry(tuple(runner.controls), runner.is_finished, timings)
 
+    def legs(self) -> tuple[tuple[str, str], ...]:
+        return tuple(leg for leg, _ in self.timings)
+
     def on(self, legs) -> Entry:
         """Returns this runner with only their timings on these legs."""
         return self._replace(timings=[(leg, seconds) for leg, seconds in self.timings if leg in legs])
@@ -71,36 +74,46 @@ def linked_fields(entries):
     a shared one, which then looks like a mistake by everyone on the slower course. So each course
     is first fitted alone, and scaled to agree with the courses before it.
     """
-    courses = courses_by_size(entries)
-    alone = [fit_alone(course) for course in courses]
-    courses_with = defaultdict(list)
-    for number, difficulties in enumerate(alone):
+    courses = grouped(entries, lambda entry: entry.course)
+    return linked([part for course in courses for part in fit_alone(course)])
+
+
+def linked(parts):
+    """Joins the parts that share legs. A part is some runners, and difficulties on a scale of their own."""
+    parts = sorted(parts, key=largest_first)
+    parts_with = defaultdict(list)
+    for number, (_, difficulties) in enumerate(parts):
         for leg in difficulties:
-            courses_with[leg].append(number)
+            parts_with[leg].append(number)
 
     reached = set()
-    for first in range(len(courses)):
+    for first in range(len(parts)):
         if first in reached:
             continue
         reached.add(first)
         field, guess, waiting = [], {}, [first]
         while waiting:
-            number = heappop(waiting)  # The largest course goes first, as its fit is the surest.
-            field += courses[number]
-            for leg in add_to_scale(guess, alone[number]):
-                for other in courses_with[leg]:
+            entries, difficulties = parts[heappop(waiting)]  # The largest goes first, as its fit is the surest.
+            field += entries
+            for leg in add_to_scale(guess, difficulties):
+                for other in parts_with[leg]:
                     if other not in reached:
                         reached.add(other)
                         heappush(waiting, other)
         yield field, guess
 
 
-def courses_by_size(entries):
-    """Returns each course's runners, largest course first. The file's order breaks no tie."""
-    courses = defaultdict(list)
+def largest_first(part):
+    """Orders parts by their number of runners. The file's order breaks no tie."""
+    entries, difficulties = part
+    return -len(entries), entries[0].course, -len(difficulties), entries[0].legs()
+
+
+def grouped(entries, key):
+    groups = defaultdict(list)
     for entry in entries:
-        courses[entry.course].append(entry)
-    return sorted(courses.values(), key=lambda course: (-len(course), course[0].course))
+        groups[key(entry)].append(entry)
+    return groups.values()
 
 
 def add_to_scale(known, difficulties):
@@ -126,9 +139,21 @@ def fit_field(entries, guess):
 
 
 def fit_alone(course):
-    """Returns one course's difficulties, on a scale of its own."""
-    _, difficulties = polish(course, [1.0] * len(course), median, MAX_MEDIAN_ROUNDS)
-    return difficulties
+    """Yields one course's runners and difficulties, in several parts if no timed leg joins them all.
+
+    Missing punches can leave one leg with just the fast runners' times, and another with just the
+    slow ones'. Medians can't undo that either. So the first guess only compares the times of runners
+    who have the same legs, and those groups are scaled to agree, as courses are.
+    """
+    groups = [(group, median_times(group)) for group in grouped(course, Entry.legs)]
+    for entries, guess in linked(groups):
+        paces = [pace_of(entry, guess, median) for entry in entries]
+        _, difficulties = polish(entries, paces, median, MAX_MEDIAN_ROUNDS)
+        yield entries, difficulties
+
+
+def median_times(entries):
+    return {leg: median(times) for leg, times in times_at_unit_pace(entries, [1.0] * len(entries)).items()}
 
 
 def polish(entries, paces, average, max_rounds):

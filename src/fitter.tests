@@ -103,3 +103,12 @@ test "an answer that's out of range isn't reported as no answer" {
   Fitter.fit.answer_next(:malformed)
   expect fit(field(), 5) fails FitFailed { message: "Python's answer was broken or out of range" }
 }
+
+test "runners on one course who have no timed leg in common are linked through another course" {
+  broken = "31 32 33 34 35 36 37"
+  race = samples.field("31 32 33 50 35 36 37", [100; 8], [100; 5])
+    + List.filled(6, samples.run(broken, [100; 8], missed: [4, 5, 6, 7]))
+    + List.filled(6, samples.run(broken, [200; 8], missed: [1, 2, 3, 4]))
+  fitted = fit(race, 5)
+  expect fitted.expected(0, "31", "32") == 100 and fitted.expected(0, "36", "37") == 100
+}
