@@ -13,17 +13,18 @@ const courses: List<(Text, F64)> = [
 
 data Planted { run: Run, mistakes: List<Int> }
 
-// Each leg varies by about 5%, and one in five has a mistake of between 30 seconds and 5 minutes.
-fn planted_race(seed: u64) -> List<Planted> {
+// Each course has `field` runners. Each leg varies by about `noise` of itself, and one in five has
+// a mistake of between 30 seconds and 5 minutes.
+fn planted_race(seed: u64, field: Int = 25, noise: F64 = 0.05) -> List<Planted> {
   var rng = random.new(seed), race = List<Planted>(), difficulties = Map<Leg, Int>()
   for (codes, course_pace) in courses {
     course = samples.course(codes)
-    for _ in 0..25 {
+    for _ in 0..field {
       pace = course_pace * (0.15 * rng.normal()).exp()
       var legs = List<Int>(), mistakes = List<Int>()
       for position in 0..course.controls.size - 1 {
         difficulty = difficulties.get_or_insert(course.leg(position), rng.between(40, 300))
-        clean = F64(difficulty) * pace * (0.05 * rng.normal()).exp()
+        clean = F64(difficulty) * pace * (noise * rng.normal()).exp()
         mistake = if rng.chance(0.2) { rng.between(30, 300) } else { 0 }
         legs.push((clean.to_int() else panic("a leg's time is finite")) + mistake)
         mistakes.push(mistake)
@@ -41,9 +42,10 @@ fn estimated(race: [Planted]) -> List<(Planted, Estimate)> {
   List.filled_by(race.size, index => (race[index], all[index]))
 }
 
-test "planted mistakes are found, and clean legs are left alone" {
+// Returns the percentage of planted mistakes that were reported, and of clean legs that were.
+fn percents_reported(race: [(Planted, Estimate)]) -> (F64, F64) {
   var planted = 0, found = 0, clean_legs = 0, false_alarms = 0
-  for (runner, estimate) in estimated(planted_race(each(1, 2, 3, 4, 5))) {
+  for (runner, estimate) in race {
     for position, mistake in runner.mistakes {
       is_reported = estimate.splits[position].lost() > 0
       if mistake > 0 { planted += 1 } else { clean_legs += 1 }
@@ -52,8 +54,13 @@ test "planted mistakes are found, and clean legs are left alone" {
     }
   }
 
-  expect found * 100 >= planted * 90
-  expect false_alarms * 100 <= clean_legs
+  (100.0 * F64(found) / F64(planted), 100.0 * F64(false_alarms) / F64(clean_legs))
+}
+
+test "planted mistakes are found, and clean legs are left alone" {
+  (found, false_alarms) = percents_reported(estimated(planted_race(each(1, 2, 3, 4, 5))))
+  expect found >= 90.0
+  expect false_alarms <= 1.0
 }
 
 // Returns how far the clean times are from the true ones, as a percentage of the true ones.
@@ -74,6 +81,42 @@ test "clean times are close to the true ones" {
   })
 
   expect percent_error(isolated) < 0.8
+}
+
+// These are the percentages that README.md gives. Each is a little worse than what was measured, so
+// that they catch a fit that gets worse. The last two are for the worst single race.
+table Field | runners: Int | found: F64 | error: F64 | worst_found: F64 | worst_error: F64 {
+  small     | 5            | 85.0       | 3.1        | 65.0             | 8.0
+  medium    | 10           | 92.0       | 1.6        | 85.0             | 3.5
+  large     | 25           | 94.0       | 1.25       | 89.0             | 1.8
+}
+
+test "accuracy holds up as far as the size of the field allows" {
+  field = each(Field.all)
+  races =
+    List.filled_by(40, index => estimated(planted_race(u64(index + 1), field.runners, noise: 0.06)))
+  for race in races {
+    expect percents_reported(race).0 >= field.worst_found
+    expect percent_error(race) < field.worst_error
+  }
+
+  pooled = races.flat_map(race => race)
+  (found, false_alarms) = percents_reported(pooled)
+  expect found >= field.found
+  expect false_alarms <= 0.7
+  expect percent_error(pooled) < field.error
+}
+
+test "five runners on a course get an estimate for every leg, and four only for shared legs" {
+  for (_, estimate) in estimated(planted_race(1, field: 5)) {
+    expect estimate.splits.all(judged => judged.verdict is :expected(_))
+  }
+
+  // The first course shares its legs from the start, 31, 37 and 100.
+  (_, first) = estimated(planted_race(1, field: 4))[0]
+  with_estimate = first.splits.filter(judged => judged.verdict is :expected(_))
+  expect with_estimate.map(judged => first.run.course.controls[judged.split.from])
+    == ["start", "31", "37", "100"]
 }
 
 test "the order of the runners changes nothing" {
