@@ -32,6 +32,11 @@ const bad_argument: u8 = 2
 const incomplete: u8 = 3
 
 fn run(options: Options) {
+  // The estimates use everyone in the file, and the user's own limit.
+  claim before estimates.for_race(asked, least) {
+    least == options.min_finishers and last results.parse returned parsed and asked == parsed
+  }
+
   input = io.reader_or_stdin(options.file?.path()).read_all() catch e {
     fail Failure { exit_code: bad_argument, message: "{e}" }
   }

@@ -87,6 +87,19 @@ fn parse_heading(cells: [Text]) -> Course {
 }
 
 fn parse_run(cells: [Text], course: Frozen<Course>) -> Run {
+  // **Each punch comes from the cell under its control, and is missing only if that cell says so.**
+  claim if succeeds {
+    result.name == cells[0]
+      and result.course == course
+      and every position in 1..course.controls.size {
+        cell = cells[1 + position]
+        match result.punches[position] {
+          some(time) => not is_missing(cell) and times.parse_elapsed(cell) == time
+          none => is_missing(cell)
+        }
+      }
+  }
+
   // A row that's a cell short would put every later time on the wrong control.
   width = 1 + course.controls.size
   if cells.size < width or cells[width..].any(cell => not cell.is_empty()) {
@@ -118,4 +131,8 @@ fn parse_punch(cell: Str, control: Str) -> Seconds? {
 }
 
 // Timing programs write a missing punch as nothing, or as any number of dashes.
-fn is_missing(cell: Str) -> Bool { cell.bytes.all(byte => byte == '-') }
+fn is_missing(cell: Str) -> Bool {
+  claim result == every i in 0..cell.size { cell[i] == '-' }
+
+  cell.bytes.all(byte => byte == '-')
+}

@@ -53,6 +53,37 @@ test "a bad row is refused, with its line" {
   expect problem_with("\"Aino,10:00,2:10,9:45") is some(:not_csv(_))
 }
 
+data Row { start: TimeOfDay?, legs: [u16?; 3] }
+
+test "a written race reads back the same, with any separator" (rows: List<Row>) {
+  separator = each(",", ";", "\t")
+  var file = ["Long", "start", "31", "32", "finish"].join(separator)
+  var written = List<(TimeOfDay?, List<Seconds?>)>()
+  for row in rows {
+    var cells: List<Text> = ["Aino Mäki", row.start.map(start => clock(start)) else ""]
+    var punches: List<Seconds?> = [0], elapsed = 0
+    for leg in row.legs {
+      elapsed += leg else 0
+      punches.push(if leg is none { none } else { elapsed })
+      cells.push(if leg is none { "" } else { clock(elapsed) })
+    }
+
+    file.add("\n{cells.join(separator)}")
+    written.push((row.start, punches))
+  }
+
+  expect parse(file).map(run => (run.start, run.punches)) == written
+}
+
+fn clock(time: Int) -> Text {
+  "{time / 3600}:{(time / 60 % 60).zero_pad(2)}:{(time % 60).zero_pad(2)}"
+}
+
+test "a comma in a name isn't taken for the separator" {
+  file = "\nA, 5,2 km;start;31;finish\nMäki, Aino;10.00;2.10;9.45".replace(";", each(";", "\t"))
+  expect parse(file).map(run => "{run.name} on {run.course.name}") == ["Mäki, Aino on A, 5,2 km"]
+}
+
 test "a damaged file is read or refused, and never panics" (position: u16, new_byte: u8?) {
   var file = copy "A,start,31,finish\nAino,10:00,2:10,9:45\nB,start,finish\nEero,-,1:02:03\n".bytes
   index = Int(position) % file.size

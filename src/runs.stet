@@ -69,6 +69,9 @@ pub fn Run.new(
 ) -> Run {
   require punches.size == course.controls.size and punches[0] == 0
   claim if succeeds { result.punches == punches }
+  claim if succeeds {
+    result.name == old name and result.course == course and result.start == start
+  }
 
   // Missing punches are never a reason to refuse a run.
   claim if fails {
