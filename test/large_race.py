@@ -1,12 +1,16 @@
 #!/usr/bin/env python3
-"""Runs the built program on a relay as large as Jukola, and checks each printed sheet against the input."""
+"""Runs the built program on a relay as large as Jukola, and checks its report against the input."""
 import os
 import random
 import re
 import subprocess
+from collections import defaultdict, namedtuple
 
 TEAMS, STAGES, CONTROLS = 2000, 7, 24
 rng = random.Random(1)
+
+# `punches` leaves out the start, and has None for a missing one.
+Runner = namedtuple("Runner", "name stage course start punches")
 
 
 def clock(seconds):
@@ -24,8 +28,8 @@ def forked_course(stage):
 
 
 def make_race():
-    """Returns the file's lines, and each runner's punches. The first stage is a mass start at night."""
-    lines, punches_of, difficulties = [], {}, {}
+    """Returns the file's lines, and its runners. The first stage is a mass start at night."""
+    lines, runners, difficulties = [], [], {}
     for team in range(TEAMS):
         start = 23 * 3600
         for stage in range(1, STAGES + 1):
@@ -36,36 +40,93 @@ def make_race():
                 elapsed += rng.randrange(30, 300) if rng.random() < 0.15 else 0
                 punches.append(None if rng.random() < 0.01 else elapsed)
             name = f"Runner {team}/{stage}"
-            punches_of[name] = punches
+            runners.append(Runner(name, stage, course, start, punches))
             lines.append(",".join([f"Stage {stage}", *course]))
             lines.append(",".join([name, clock(start % 86400), *(clock(p) if p else "-" for p in punches)]))
             start += elapsed
-    return lines, punches_of
+    return lines, runners
 
 
 def check_sheet(sheet, punches):
-    rows = re.findall(r"^ *(?:\d+-)?(\d+)  \S+ +([\d:]+) +(?:[\d:]+|\?)(?: +([\d:]+))?", sheet, re.MULTILINE)
+    """Returns the recorded, lost and clean times as they're printed, or a dash if there's no finish."""
+    # Every leg has hundreds of finishers, so every row has an expected time.
+    rows = re.findall(r"^ *(?:\d+-)?(\d+)  \S+ +([\d:]+) +([\d:]+)(?: +([\d:]+))?", sheet, re.MULTILINE)
     elapsed, shown = 0, {}
-    for position, time, _ in rows:
+    for position, time, expected, loss in rows:
         elapsed += seconds_of(time)
         shown[int(position)] = elapsed
+        excess = seconds_of(time) - seconds_of(expected)
+        is_mistake = excess >= 15 and excess * 100 >= seconds_of(expected) * 15
+        assert seconds_of(loss or "0") == (excess if is_mistake else 0), sheet
     assert shown == {position: punch for position, punch in enumerate(punches, 1) if punch}, sheet
 
     if punches[-1] is None:
         assert "Did not finish" in sheet, sheet
-        return
+        return ["-"]
     totals = re.search(r"Recorded ([\d:]+) = clean run ([\d:]+) \+ lost ([\d:]+)", sheet)
     recorded, clean, lost = map(seconds_of, totals.groups())
     assert recorded == punches[-1] == clean + lost, sheet
-    assert lost == sum(seconds_of(loss) for _, _, loss in rows if loss), sheet
+    assert lost == sum(seconds_of(loss) for *_, loss in rows if loss), sheet
+    return list(totals.group(1, 3, 2))
 
 
-lines, punches_of = make_race()
+def check_table(table, runners, totals_of):
+    """A course's table has each of its runners, in finishing order, with the times from their sheet."""
+    expected = []
+    for runner in sorted(runners, key=lambda runner: runner.punches[-1] or float("inf")):
+        row = [runner.name, *totals_of[runner.name]]
+        if None in runner.punches:
+            row.append("missing punch" if runner.punches[-1] else "did not finish")
+        expected.append(row)
+    assert [re.split("  +", row) for row in table.splitlines()[1:]] == expected, table[:200]
+
+
+def is_together(runner, other, position):
+    """In this race, a code is at the same position on every course that has it."""
+    mine, theirs = ([0, *each.punches][position] for each in (runner, other))
+    if None in (mine, theirs) or runner.course[position] != other.course[position]:
+        return False
+    gap = (runner.start + mine - other.start - theirs) % 86400
+    return min(gap, 86400 - gap) <= 15
+
+
+def company_lines(runner, runners):
+    """Compares a runner with everyone else on their stage, and returns what their sheet should say."""
+    names_on = defaultdict(list)
+    for other in runners:
+        if other.stage == runner.stage and other is not runner:
+            marks = "".join("x" if is_together(runner, other, at) else " " for at in range(len(runner.course)))
+            for streak in re.finditer("xxx+", marks):
+                names_on[streak.start() + 1, streak.end() - 1].append(other.name)
+
+    lines = []
+    for (first, last), names in sorted(names_on.items()):
+        rest = len(names) - 4
+        others = "" if rest <= 0 else " and 1 other" if rest == 1 else f" and {rest} others"
+        lines.append(f"Together on legs {first}-{last} with {'; '.join(sorted(names)[:4])}{others}")
+    return lines
+
+
+lines, runners = make_race()
 with open("race.csv", "w") as file:
     file.write("\n".join(lines))
 report = subprocess.run([os.environ["PROGRAM"], "race.csv"], stdout=subprocess.PIPE, text=True, check=True).stdout
-sheets = [section for section in report.split("\n\n") if section.startswith("Runner")]
+sections = report.split("\n\n")
+tables, sheets = sections[:STAGES], sections[STAGES:]
 assert len(sheets) == TEAMS * STAGES
-for sheet, (name, punches) in zip(sheets, punches_of.items()):
-    assert sheet.startswith(name), sheet
-    check_sheet(sheet, punches)
+
+totals_of = {}
+for sheet, runner in zip(sheets, runners):
+    assert sheet.startswith(runner.name), sheet
+    totals_of[runner.name] = check_sheet(sheet, runner.punches)
+
+for stage, table in enumerate(tables, 1):
+    check_table(table, [runner for runner in runners if runner.stage == stage], totals_of)
+
+# Comparing every pair would take minutes, so this takes a sample from all the stages.
+company_count = 0
+for sheet, runner in list(zip(sheets, runners))[::283]:
+    printed = [line for line in sheet.splitlines() if line.startswith("Together")]
+    assert printed == company_lines(runner, runners), sheet
+    company_count += len(printed)
+assert company_count > 0
