@@ -1,5 +1,7 @@
 // Decides what each runner lost on each split. Python only proposes expected times, so the claims
 // here hold whatever it returns.
+must only panic explicitly
+
 import ./finishers
 import ./fitter { Fit, FitFailed, Positive }
 import ./runs { Leg, Run, Split }
@@ -181,7 +183,9 @@ fn for_run(run: Run, pace: Positive?, difficulties: Map<Leg, Positive>) -> Estim
   }
 
   var splits = List<JudgedSplit>(), lost: Seconds = 0
-  for split in run.splits {
+  for index, split in run.splits {
+    invariant lost <= run.splits[..index].sum(earlier => earlier.seconds)
+
     judged = JudgedSplit { split, verdict: judge(run, split, pace, difficulties) }
     lost += judged.lost()
     splits.push(judged)

@@ -1,5 +1,7 @@
 // Counts the finishers of each leg. The fit has its own count, but this one is proved, and has the
 // last word on whether a leg gets an estimate.
+must only panic explicitly
+
 import ./runs { Leg, Run }
 
 // The runner punched both ends of the leg that leaves this position.

@@ -1,5 +1,7 @@
 // Separates each runner's pace from each leg's difficulty, so that a clean leg takes about
 // pace * difficulty seconds. fitter.py answers the port.
+must only panic explicitly
+
 import glue
 import ./runs { Leg, Run }
 import ./times { Seconds }

@@ -1,4 +1,6 @@
 // Finds the stretches where runners traveled together, by the time of day at which they punched.
+must only panic explicitly
+
 import ./runs { Run }
 import ./times { TimeOfDay, seconds_per_day }
 
@@ -78,6 +80,7 @@ pub fn Visits.new(race: [Run]) -> Visits {
 // Returns the punches of the same control that might be close enough in time to this one.
 fn Visits.near(self, race: [Run], runner: Size, position: Size) -> List<Visit> {
   proved require @is_index_of(race) and runner < race.size
+  claim every visit in result { visit.runner < race.size }
 
   // Each punch that was together with this one is there just once.
   claim every visit: Visit {
@@ -137,6 +140,7 @@ spec fn is_whole(stretch: Stretch, race: [Run], runner: Size) -> Bool {
 
 // Returns each stretch that this runner shared with another, at its full length, in running order.
 pub fn stretches(race: [Run], visits: Visits, runner: Size) -> List<Stretch> {
+  require runner < race.size
   proved require visits.is_index_of(race)
 
   // **No false company.**
@@ -174,6 +178,7 @@ pub fn stretches(race: [Run], visits: Visits, runner: Size) -> List<Stretch> {
 
 // Returns the stretch that begins with these two punches, if one does.
 fn stretch_from(race: [Run], runner: Size, from: Size, companion: Visit) -> Stretch? {
+  require runner < race.size and companion.runner < race.size
   claim every stretch: Stretch {
     (result == stretch)
       == (stretch.from == from

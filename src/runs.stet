@@ -1,4 +1,6 @@
 // One runner's punches, and the splits between them.
+must only panic explicitly
+
 import ./times { Seconds, TimeOfDay }
 
 // `controls` has the codes in running order, from the start to the finish. Elsewhere, a control is
