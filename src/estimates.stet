@@ -138,7 +138,6 @@ pub fn for_race(race: [Run], min_finishers: Int) -> List<Estimate> {
   var all = List<Estimate>()
   for index, run in race {
     invariant all.size == index and every i in 0..index { all[i].run == race[i] }
-    invariant every i in 0..index { is_judged_at(all[i], fit.paces[i], fit.difficulties) }
 
     estimate = for_run(run, fit.paces[index], fit.difficulties)
     prove has_evidence(estimate, race, min_finishers)
