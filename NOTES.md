@@ -18,6 +18,9 @@
    one.
 5. Being slow on every leg isn't a mistake, and nor is sharing a leg with a faster course.
 6. I'm only said to have traveled with someone if we were at the same controls at the same time.
+   Each such stretch is noted once, at its full length.
+7. If I have a pace, and a split's legs have difficulties and enough finishers, I get an estimate for
+   it. It's measured against my own pace times the sum of those difficulties.
 
 ## Other rules
 - A runner needs three unmerged splits, on legs with enough finishers, to have a pace. With fewer,
@@ -30,6 +33,8 @@
 - A leg has a direction, and a runner who runs it twice is one finisher of it.
 - "A typical finisher" is the geometric mean over all the courses that shared legs join together.
 - The start and the finish count as controls for company. A missing punch ends a stretch.
+- If a loop takes 30 seconds or less, a runner can match two of a companion's laps. Those are separate
+  stretches, which may overlap, but a line names that companion once.
 - A line about company names at most four runners, and counts the rest.
 - Each row is a separate runner, even if a name repeats. `--runner` ignores case, and prints them all.
 - Headings with the same name share a table, which suits a forked course. Codes ignore case.

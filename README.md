@@ -57,21 +57,59 @@ Times can't show everything. A runner who goes wrong on about half of their legs
 leg where most runners go wrong looks hard, so those losses come out too low. Company is noted, but
 no time is adjusted for it.
 
+## How accurate it is
+That depends on the size of the field. It hasn't been tried on a real race's results, so these
+figures come from made-up ones (src/accuracy.tests). Each row is 40 races on three courses that share
+some legs, with no missing punches. Leg times vary by 6%, and one leg in five has a mistake of
+between 30 seconds and 5 minutes.
+
+| Runners on a course | Mistakes found | Clean legs flagged | Clean times off by, on average |
+|-:|-|-|-|
+| 5 | 86% (worst race 68%) | 0.6% | 3.0% (worst race 7.7%) |
+| 10 | 93% (worst race 86%) | 0.5% | 1.5% (worst race 3.3%) |
+| 25 | 95% (worst race 90%) | 0.5% | 1.2% (worst race 1.7%) |
+
+Other races can do worse: a separate set of made-up ones gave 79% of mistakes found with 5 runners
+on a course, and 89% with 10. With a handful of runners, take the losses as rough.
+
 ## What's proved
-These hold whatever Python returns:
+These hold whatever Python returns. An answer that can't be used gives no report, and exit code 1.
+
+**Times**
 - A finisher's clean time and losses add up to their recorded time, to the second.
 - Each split is the difference between two of the runner's own punches, with none between them, and
   the splits cover the run up to its last punch. So a missing punch merges legs and invents nothing.
+- Each punch is read from the cell under its control, and is missing just when that cell is blank or
+  dashes. Cutting the file into cells, and reading the time in a cell, are only tested.
+
+**Estimates**
+- Python is given each runner's real times for single legs: all but those of 0:00, and no others.
 - A split has an expected time or a loss only if each of its legs had enough finishers.
+- If they did, it does get an expected time, as long as Python gave each of them a difficulty and the
+  runner a pace. That time is the runner's own pace times the sum of those difficulties, rounded to
+  a second.
 - A loss follows the 15-second and 15% rule, and is never negative or longer than its split.
+- Python's answer is refused if it has fewer or more paces than there are runners, or makes an
+  expected time too large to hold (over 4 billion seconds). No other well-formed answer is refused,
+  and none makes the estimates index out of range or overflow.
+
+**Company**
 - Two runners are only said to be together if they punched the same three or more controls in a row,
   each within 15 seconds on a 24-hour clock.
+- Every such stretch is found, at its full length, and just once. Both runners need a start time.
+
+The proofs stop at the estimates and stretches, before they're printed. They say nothing about
+whether Python's numbers are good ones.
+
+## What's checked as it runs
+That Python's answer is well formed, with numbers that are positive and finite, is checked on every
+call.
 
 ## What's only tested
-- The fit, including that slowness isn't taken for a mistake, and that a leg with enough evidence
-  does get an estimate. On made-up races with planted mistakes, it finds at least 90% of them, flags
-  at most 1% of clean legs, and its clean times are off by under 1.5% on average. It hasn't been
-  tried on a real race's results. That its numbers are positive and finite is checked on every call.
-- That no stretch of company is missed.
-- Reading the file and printing the report. A script checks every sheet's splits and totals against
-  the input for a relay of 14,000 runners, which the program gets through in under 10 seconds.
+- The fit: that a leg with enough evidence gets a difficulty and a runner with enough splits gets a
+  pace, that the paces come back in the runners' order, and that neither slowness nor a leg shared
+  with a faster course is taken for a mistake, even when punches are missing.
+- Accuracy. A test fails if any figure in the table above gets much worse.
+- The rest of reading the file, the exit codes and printing the report. For a relay of 14,000
+  runners, a script checks every sheet's splits, losses and totals, every course's table, and the
+  company on 50 of the sheets. The program gets through that relay in under 10 seconds.
