@@ -171,3 +171,15 @@ test "the order of the runners changes nothing, with mistakes and missing punche
   expect for_race(race, 3).map(estimate => estimate.splits)
     == for_race(race.reversed(), 3).reversed().map(estimate => estimate.splits)
 }
+
+// Each runner on the forked course has a fork of their own, and both courses begin with start-31.
+test "a mistake on a forked course is found, and isn't blamed on another course" {
+  forks = each(6, 7)
+  forked = List.filled_by(forks, fork => {
+    first_leg = if fork == 0 { 220 } else { 100 }
+    samples.run("31 32 33 34 {41 + fork} 35", [first_leg, 100, 100, 100, 100, 100, 100])
+  })
+
+  race = forked + samples.field("31 52 53 54", [100; 5], [150; 5])
+  expect for_race(race, 5).map(estimate => estimate.lost) == [120] + List.filled(forks + 4, 0)
+}
