@@ -183,3 +183,58 @@ test "a mistake on a forked course is found, and isn't blamed on another course"
   race = forked + samples.field("31 52 53 54", [100; 5], [150; 5])
   expect for_race(race, 5).map(estimate => estimate.lost) == [120] + List.filled(forks + 4, 0)
 }
+
+// What a runner would do with no mistake.
+data Plan { codes: Text, legs: List<Int>, missed: List<Int> }
+
+const fork_position = 10
+
+// Three courses at different paces share only their first leg. Each may have forks, and a butterfly
+// whose loops come in any order. Two runners on each miss a punch, which leaves at least three with
+// all their times: the fewest that can outvote a mistake.
+fn planned_race(edit rng: random.Rng) -> List<Plan> {
+  var plans = List<Plan>(), difficulties = Map<Leg, Int>()
+  for name in ["a", "b", "c"] {
+    forks = rng.between(1, 3)
+    has_butterfly = rng.chance(0.5)
+    course_pace = rng.between(8, 20)
+    for runner in 0..rng.between(5, 9) {
+      var loops = ["x", "y", "z"].map(wing => "{name}{wing} {name}2")
+      if has_butterfly { rng.shuffle(edit loops) }
+      route = "31 {name}1 {name}2 {loops.join(" ")} {name}3{rng.between(1, forks)} {name}4"
+      course = samples.course(route)
+      pace = course_pace + rng.between(0, 6)
+      times = List.filled_by(course.controls.size - 1, position => {
+        pace * difficulties.get_or_insert(course.leg(position), rng.between(4, 30))
+      })
+
+      missed: List<Int> = if runner < 2 { [rng.between(1, times.size - 1)] } else { [] }
+      plans.push(Plan { codes: route, legs: times, missed })
+    }
+  }
+
+  plans
+}
+
+test "a lone mistake moves nobody's expected times, whoever makes it" (seed: u64) {
+  var rng = random.new(seed)
+  plans = planned_race(edit rng)
+  for _ in 0..3 {
+    var actual = copy plans
+    edit unlucky = actual[rng.below(actual.size)]
+    position = if rng.chance(0.5) { 0 } else { rng.below(unlucky.legs.size) }
+
+    // This is over both 15% and 15 seconds, so it's a mistake.
+    unlucky.legs[position] += unlucky.legs[position] / 5 + rng.between(30, 600)
+
+    race = actual.map(plan => samples.run(plan.codes, plan.legs, plan.missed))
+    for runner, estimate in for_race(race, 3) {
+      for judged in estimate.splits {
+        planned = plans[runner].legs[judged.split.from..judged.split.to].sum()
+        is_forked = judged.split.from <= fork_position <= judged.split.to
+        if is_forked and judged.verdict == :too_few_finishers { continue }
+        expect judged.verdict == :expected(planned)
+      }
+    }
+  }
+}
