@@ -24,6 +24,12 @@ test "an isolated mistake comes off the clean time" {
   expect estimate.lost == 120 and estimate.clean_time == 900
 }
 
+test "a mistake of exactly 15% is found in full, at any pace" {
+  pace = each(5..=40)
+  run = samples.run(codes, [10, 23, 30, 20, 10].map(seconds => seconds * pace))
+  expect among_others(run).losses() == [0, 3 * pace, 0, 0, 0]
+}
+
 test "being slow on every leg isn't a mistake" {
   estimate = among_others(samples.run(codes, [300, 600, 900, 600, 300]))
   expect estimate.lost == 0 and estimate.clean_time == 2700
