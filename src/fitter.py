@@ -16,8 +16,9 @@ MAX_CLEAN_ROUNDS = 5
 # The fit has settled when a round moves no pace by more than this part of itself.
 TOLERANCE = 1e-4
 
-# A value that's within this factor of the median is taken to have no mistake in it.
-CLEAN_FACTOR = 1.15
+# A value that's within this factor of the median is taken to have no mistake in it. Exactly 15% over
+# is a mistake (estimates.stet), so this stops short by more than rounding could add.
+CLEAN_FACTOR = 1.15 - 1e-9
 
 
 class Entry(NamedTuple):
