@@ -65,8 +65,8 @@ between 30 seconds and 5 minutes.
 
 | Runners on a course | Mistakes found | Clean legs flagged | Clean times off by, on average |
 |-:|-|-|-|
-| 5 | 86% (worst race 68%) | 0.6% | 3.0% (worst race 7.7%) |
-| 10 | 93% (worst race 86%) | 0.5% | 1.5% (worst race 3.3%) |
+| 5 | 86% (worst race 68%) | 0.5% | 2.9% (worst race 7.5%) |
+| 10 | 94% (worst race 86%) | 0.5% | 1.5% (worst race 3.2%) |
 | 25 | 95% (worst race 90%) | 0.5% | 1.2% (worst race 1.7%) |
 
 Other races can do worse: a separate set of made-up ones gave 79% of mistakes found with 5 runners

@@ -24,17 +24,16 @@ CLEAN_FACTOR = 1.15 - 1e-9
 class Entry(NamedTuple):
     """A runner, with each leg as an (origin, target) tuple, which is quicker to hash than a Leg."""
 
-    course: tuple[str, ...]
     is_finished: bool
     timings: list[tuple[tuple[str, str], int]]
 
     @staticmethod
     def of(runner: Runner) -> Entry:
         timings = [((timing.leg.origin, timing.leg.target), timing.seconds) for timing in runner.timings]
-        return Entry(tuple(runner.controls), runner.is_finished, timings)
+        return Entry(runner.is_finished, timings)
 
-    def legs(self) -> tuple[tuple[str, str], ...]:
-        return tuple(leg for leg, _ in self.timings)
+    def legs(self) -> set[tuple[str, str]]:
+        return {leg for leg, _ in self.timings}
 
     def on(self, legs) -> Entry:
         """Returns this runner with only their timings on these legs."""
@@ -60,7 +59,7 @@ def fit(runners: list[Runner], min_finishers: int, min_legs: int) -> Fit:
 def usable_evidence(entries, min_finishers, min_legs):
     """Drops legs with too few runners and runners with too few legs, until neither is left."""
     while True:
-        counts = Counter(leg for entry in entries for leg in {leg for leg, _ in entry.timings})
+        counts = Counter(leg for entry in entries for leg in entry.legs())
         legs = {leg for leg, count in counts.items() if count >= min_finishers}
         kept = [entry for entry in (entry.on(legs) for entry in entries) if len(entry.timings) >= min_legs]
         if len(kept) == len(entries):
@@ -69,61 +68,45 @@ def usable_evidence(entries, min_finishers, min_legs):
 
 
 def linked_fields(entries):
-    """Yields the runners of each group of courses that shared legs join, and a guess at its difficulties.
-
-    Medians can't find the scale between two courses by themselves. Each course's own legs outvote
-    a shared one, which then looks like a mistake by everyone on the slower course. So each course
-    is first fitted alone, and scaled to agree with the courses before it.
-    """
-    courses = grouped(entries, lambda entry: entry.course)
-    return linked([part for course in courses for part in fit_alone(course)])
-
-
-def linked(parts):
-    """Joins the parts that share legs. A part is some runners, and difficulties on a scale of their own."""
-    parts = sorted(parts, key=largest_first)
-    parts_with = defaultdict(list)
-    for number, (_, difficulties) in enumerate(parts):
-        for leg in difficulties:
-            parts_with[leg].append(number)
+    """Yields each group of runners that shared legs join, with a guess at their legs' difficulties."""
+    times_on = defaultdict(list)
+    for runner, entry in enumerate(entries):
+        for leg, seconds in entry.timings:
+            times_on[leg].append((runner, seconds))
 
     reached = set()
-    for first in range(len(parts)):
-        if first in reached:
+    for leg in sorted(times_on, key=lambda leg: (-len(times_on[leg]), leg)):  # The file's order breaks no tie.
+        if leg not in reached:
+            field, guess = guess_from(leg, entries, times_on)
+            reached.update(guess)
+            yield field, guess
+
+
+def guess_from(first_leg, entries, times_on):
+    """Returns the runners that are linked to this leg, and their legs' difficulties relative to it.
+
+    Rounds of medians can't mend a wrong scale between two groups of runners, such as two courses,
+    or those who missed different punches. Each group's own legs outvote a shared one, which then
+    looks like a mistake by everyone in one group. So the legs are put on one scale first, one at a
+    time. The next is always the leg with the most witnesses, who are those of its runners that have
+    a pace so far. That way no scale rests on one runner's mistake if others could outvote it.
+    """
+    guess, witnesses, waiting = {}, Counter(), [(0, first_leg)]
+    paces = {}  # For each runner who's been reached, their pace on each leg in `guess`.
+    while waiting:
+        _, leg = heappop(waiting)
+        if leg in guess:
             continue
-        reached.add(first)
-        field, guess, waiting = [], {}, [first]
-        while waiting:
-            entries, difficulties = parts[heappop(waiting)]  # The largest goes first, as its fit is the surest.
-            field += entries
-            for leg in add_to_scale(guess, difficulties):
-                for other in parts_with[leg]:
-                    if other not in reached:
-                        reached.add(other)
-                        heappush(waiting, other)
-        yield field, guess
+        times = [seconds / median(paces[runner]) for runner, seconds in times_on[leg] if runner in paces]
+        guess[leg] = 1.0 if leg == first_leg else median(times)
 
-
-def largest_first(part):
-    """Orders parts by their number of runners. The file's order breaks no tie."""
-    entries, difficulties = part
-    return -len(entries), entries[0].course, -len(difficulties), entries[0].legs()
-
-
-def grouped(entries, key):
-    groups = defaultdict(list)
-    for entry in entries:
-        groups[key(entry)].append(entry)
-    return groups.values()
-
-
-def add_to_scale(known, difficulties):
-    """Adds the legs that `known` lacks, scaled by those that it has. Returns the added legs."""
-    ratios = [known[leg] / difficulty for leg, difficulty in difficulties.items() if leg in known]
-    scale = median(ratios) if ratios else 1.0
-    added = {leg: difficulty * scale for leg, difficulty in difficulties.items() if leg not in known}
-    known.update(added)
-    return added
+        newcomers = [entries[runner] for runner in {runner for runner, _ in times_on[leg] if runner not in paces}]
+        for other, count in Counter(other for entry in newcomers for other in entry.legs()).items():
+            witnesses[other] += count
+            heappush(waiting, (-witnesses[other], other))
+        for runner, seconds in times_on[leg]:
+            paces.setdefault(runner, []).append(seconds / guess[leg])
+    return [entries[runner] for runner in paces], guess
 
 
 def fit_field(entries, guess):
@@ -137,24 +120,6 @@ def fit_field(entries, guess):
     paces, difficulties = polish(entries, paces, clean_mean, MAX_CLEAN_ROUNDS)
     scale = geometric_mean(paces)
     return {leg: difficulty * scale for leg, difficulty in difficulties.items()}
-
-
-def fit_alone(course):
-    """Yields one course's runners and difficulties, in several parts if no timed leg joins them all.
-
-    Missing punches can leave one leg with just the fast runners' times, and another with just the
-    slow ones'. Medians can't undo that either. So the first guess only compares the times of runners
-    who have the same legs, and those groups are scaled to agree, as courses are.
-    """
-    groups = [(group, median_times(group)) for group in grouped(course, Entry.legs)]
-    for entries, guess in linked(groups):
-        paces = [pace_of(entry, guess, median) for entry in entries]
-        _, difficulties = polish(entries, paces, median, MAX_MEDIAN_ROUNDS)
-        yield entries, difficulties
-
-
-def median_times(entries):
-    return {leg: median(times) for leg, times in times_at_unit_pace(entries, [1.0] * len(entries)).items()}
 
 
 def polish(entries, paces, average, max_rounds):
