@@ -98,6 +98,19 @@ test "a split with no estimate says why" with scenarios {
   })
 }
 
+// All five finished the last two legs, but the missing punch leaves too few legs for a pace.
+test "a leg with enough finishers isn't said to have too few" with scenarios {
+  with_tool(() => {
+    input =
+      "A,start,31,32,33,finish\nAino,,-,4:00,6:00,8:00" + "\nEero,,2:00,4:00,6:00,8:00".repeat(4)
+    expect run_command("--runner Aino", input: input).stdout.lines()[3..] == [
+      "1-2  start-32   4:00         ?     ?  no punch at 31; too few finishers",
+      "  3  32-33      2:00         ?     ?  too few usable times",
+      "  4  33-finish  2:00         ?     ?  too few usable times",
+    ]
+  })
+}
+
 test "a runner who gave up still sees their losses" with scenarios {
   with_tool(() => {
     expect section("Sanni").starts_with("Sanni (Long)\nDid not finish\n")
