@@ -63,6 +63,15 @@ spec fn has_evidence(estimate: Estimate, race: [Run], min_finishers: Int) -> Boo
   }
 }
 
+// A split is said to have too few finishers just when one of its legs did.
+spec fn reports_shortages(estimate: Estimate, race: [Run], min_finishers: Int) -> Bool {
+  every judged in estimate.splits {
+    (judged.verdict is :too_few_finishers) == any position in judged.split.from..judged.split.to {
+      finishers.count(race, estimate.run.course.leg(position)) < min_finishers
+    }
+  }
+}
+
 spec fn has_difficulties(run: Run, split: Split, difficulties: Map<Leg, Positive>) -> Bool {
   split.to < run.punches.size
     and every position in split.from..split.to { difficulties.has(run.course.leg(position)) }
@@ -112,6 +121,11 @@ pub fn for_race(race: [Run], min_finishers: Int) -> List<Estimate> {
   // **No estimate without evidence.**
   claim if succeeds {
     every estimate in result { has_evidence(estimate, race, min_finishers) }
+  }
+
+  // **"Too few finishers" is never a false excuse.**
+  claim if succeeds {
+    every estimate in result { reports_shortages(estimate, race, min_finishers) }
   }
 
   // **No estimate is withheld, and each is at the runner's own pace.**
