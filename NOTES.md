@@ -24,7 +24,8 @@
 
 ## Other rules
 - A runner needs three unmerged splits, on legs with enough finishers, to have a pace. With fewer,
-  they get no estimate and don't count as evidence, so a leg can be short of finishers because of it.
+  they get no estimate and don't count as evidence. So a leg can have enough finishers and still get
+  no estimate, and then the sheet says "too few usable times".
 - A merged split, or a split of 0:00, is no evidence about difficulty or pace.
 - A runner who did not finish gets a pace and losses up to their last punch, but no clean time.
 - A runner with a missing punch is treated as a finisher, and is marked in their course's table. If

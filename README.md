@@ -84,8 +84,9 @@ These hold whatever Python returns. An answer that can't be used gives no report
 
 **Estimates**
 - Python is given each runner's real times for single legs: all but those of 0:00, and no others.
-- A split has an expected time or a loss only if each of its legs had enough finishers.
-- If they did, it does get an expected time, as long as Python gave each of them a difficulty and the
+- A split has an expected time or a loss only if each of its legs had enough finishers. It's marked
+  "too few finishers" just when one of them didn't.
+- If they all did, it does get an expected time, as long as Python gave each of them a difficulty and the
   runner a pace. That time is the runner's own pace times the sum of those difficulties, rounded to
   a second.
 - A loss follows the 15-second and 15% rule, and is never negative or longer than its split.

@@ -24,7 +24,23 @@ fn loss(actual: Seconds, expected: Seconds) -> Seconds {
   }
 }
 
-pub type Verdict = expected(Seconds) | too_few_finishers | no_pace
+pub type Verdict =
+  | expected(Seconds)
+  | too_few_finishers
+  | no_difficulty  // A leg had enough finishers, but the fit couldn't use enough of their times.
+  | no_pace
+
+// Python's fit, and our own count of each leg's finishers, which has the last word.
+data Evidence {
+  paces: List<Positive?>,
+  difficulties: Map<Leg, Positive>,
+  finishers: Map<Leg, Int>,
+  min_finishers: Int,
+}
+
+fn Evidence.has_enough_finishers(self, leg: Leg) -> Bool {
+  (@finishers.get(leg) else 0) >= @min_finishers
+}
 
 pub data JudgedSplit { split: Split, verdict: Verdict }
 
@@ -72,6 +88,12 @@ spec fn reports_shortages(estimate: Estimate, race: [Run], min_finishers: Int) -
   }
 }
 
+spec fn has_finishers(run: Run, split: Split, evidence: Evidence) -> Bool {
+  split.to < run.punches.size and every position in split.from..split.to {
+    evidence.has_enough_finishers(run.course.leg(position))
+  }
+}
+
 spec fn has_difficulties(run: Run, split: Split, difficulties: Map<Leg, Positive>) -> Bool {
   split.to < run.punches.size
     and every position in split.from..split.to { difficulties.has(run.course.leg(position)) }
@@ -85,31 +107,23 @@ spec fn total_difficulty(run: Run, from: Size, to: Size, difficulties: Map<Leg, 
 }
 
 // The verdict that a split is owed, or none if its expected time is out of range.
-spec fn due_verdict(
-  run: Run,
-  split: Split,
-  pace: Positive?,
-  difficulties: Map<Leg, Positive>,
-) -> Verdict? {
-  if not has_difficulties(run, split, difficulties) { return :too_few_finishers }
+spec fn due_verdict(run: Run, split: Split, pace: Positive?, evidence: Evidence) -> Verdict? {
+  if not has_finishers(run, split, evidence) { return :too_few_finishers }
+  if not has_difficulties(run, split, evidence.difficulties) { return :no_difficulty }
   own_pace = pace else return :no_pace
-  expected = own_pace * total_difficulty(run, split.from, split.to, difficulties)
+  expected = own_pace * total_difficulty(run, split.from, split.to, evidence.difficulties)
   :expected(try Seconds.of(try expected.round().to_int()))
 }
 
 // The estimate is for a runner at this pace, and each split has the verdict that it's owed.
-spec fn is_judged_at(
-  estimate: Estimate,
-  pace: Positive?,
-  difficulties: Map<Leg, Positive>,
-) -> Bool {
+spec fn is_judged_at(estimate: Estimate, pace: Positive?, evidence: Evidence) -> Bool {
   identical(estimate.pace, pace) and every judged in estimate.splits {
-    due_verdict(estimate.run, judged.split, pace, difficulties) == judged.verdict
+    due_verdict(estimate.run, judged.split, pace, evidence) == judged.verdict
   }
 }
 
-spec fn is_out_of_range(run: Run, pace: Positive?, difficulties: Map<Leg, Positive>) -> Bool {
-  any split in run.splits { due_verdict(run, split, pace, difficulties) is none }
+spec fn is_out_of_range(run: Run, pace: Positive?, evidence: Evidence) -> Bool {
+  any split in run.splits { due_verdict(run, split, pace, evidence) is none }
 }
 
 // Returns an estimate for each run, in the same order.
@@ -129,77 +143,67 @@ pub fn for_race(race: [Run], min_finishers: Int) -> List<Estimate> {
   }
 
   // **No estimate is withheld, and each is at the runner's own pace.**
-  claim before supported_fit(asked, least) { identical(asked, race) and least == min_finishers }
+  claim before gather_evidence(asked, least) { identical(asked, race) and least == min_finishers }
   claim if succeeds {
-    last supported_fit returned fitted
-      and fitted.paces.size == result.size
-      and every i in 0..result.size {
-        is_judged_at(result[i], fitted.paces[i], fitted.difficulties)
-      }
+    last gather_evidence returned gathered
+      and gathered.paces.size == result.size
+      and every i in 0..result.size { is_judged_at(result[i], gathered.paces[i], gathered) }
   }
 
   // A fit is only turned down for an expected time that's out of range.
   claim if fails {
-    supported_fit failed _
-      or (last supported_fit returned fitted
-        and fitted.paces.size == race.size
-        and any i in 0..race.size {
-          is_out_of_range(race[i], fitted.paces[i], fitted.difficulties)
-        })
+    gather_evidence failed _
+      or (last gather_evidence returned gathered
+        and gathered.paces.size == race.size
+        and any i in 0..race.size { is_out_of_range(race[i], gathered.paces[i], gathered) })
   }
 
-  fit = supported_fit(race, min_finishers)
+  evidence = gather_evidence(race, min_finishers)
   var all = List<Estimate>()
   for index, run in race {
     invariant all.size == index and every i in 0..index { all[i].run == race[i] }
 
-    estimate = for_run(run, fit.paces[index], fit.difficulties)
+    estimate = for_run(run, evidence.paces[index], evidence)
     prove has_evidence(estimate, race, min_finishers)
+    prove reports_shortages(estimate, race, min_finishers)
     all.push(estimate)
   }
 
   all
 }
 
-// Returns Python's fit, without the legs that had too few finishers.
-fn supported_fit(race: [Run], min_finishers: Int) -> Fit {
+fn gather_evidence(race: [Run], min_finishers: Int) -> Evidence {
   claim if succeeds {
     every leg: Leg {
-      if result.difficulties.has(leg) { finishers.count(race, leg) >= min_finishers }
+      result.has_enough_finishers(leg) == (finishers.count(race, leg) >= min_finishers)
     }
   }
 
-  // Nothing else is left out or changed.
+  // Python's fit is passed on unchanged.
   claim before fitter.fit(asked, least) { identical(asked, race) and least == min_finishers }
   claim if fails { fitter.fit failed _ }
   claim if succeeds {
     last fitter.fit returned proposed
       and identical(result.paces, proposed.paces)
-      and every leg: Leg {
-        if finishers.count(race, leg) >= min_finishers {
-          identical(result.difficulties.get(leg), proposed.difficulties.get(leg))
-        }
-      }
+      and identical(result.difficulties, proposed.difficulties)
   }
 
-  var fit = fitter.fit(race, min_finishers)
-  counts = finishers.by_leg(race)
-  fit.difficulties.retain((leg, _) => (counts.get(leg) else 0) >= min_finishers)
-  fit
+  Fit { paces, difficulties } = fitter.fit(race, min_finishers)
+  Evidence { paces, difficulties, finishers: finishers.by_leg(race), min_finishers }
 }
 
-fn for_run(run: Run, pace: Positive?, difficulties: Map<Leg, Positive>) -> Estimate {
+fn for_run(run: Run, pace: Positive?, evidence: Evidence) -> Estimate {
   claim if succeeds {
-    identical(result.run, run) and is_judged_at(result, pace, difficulties)
+    identical(result.run, run) and is_judged_at(result, pace, evidence)
   } else {
-    is_out_of_range(run, pace, difficulties)
+    is_out_of_range(run, pace, evidence)
   }
 
   var splits = List<JudgedSplit>(), lost: Seconds = 0
   for index, split in run.splits {
     invariant lost <= run.splits[..index].sum(earlier => earlier.seconds)
 
-    judged = JudgedSplit { split, verdict: judge(run, split, pace, difficulties) }
+    judged = JudgedSplit { split, verdict: judge(run, split, pace, evidence) }
     lost += judged.lost()
     splits.push(judged)
   }
@@ -209,18 +213,25 @@ fn for_run(run: Run, pace: Positive?, difficulties: Map<Leg, Positive>) -> Estim
 }
 
 // A merged split is judged whole, against the sum of its legs.
-fn judge(run: Run, split: Split, pace: Positive?, difficulties: Map<Leg, Positive>) -> Verdict {
+fn judge(run: Run, split: Split, pace: Positive?, evidence: Evidence) -> Verdict {
   require split.to < run.punches.size
-  claim match due_verdict(run, split, pace, difficulties) {
+  claim match due_verdict(run, split, pace, evidence) {
     some(verdict) => succeeds and result == verdict
     none => fails
   }
 
+  for position in split.from..split.to {
+    if not evidence.has_enough_finishers(run.course.leg(position)) { return :too_few_finishers }
+  }
+
   var difficulty = 0.0
   for position in split.from..split.to {
-    invariant identical(difficulty, total_difficulty(run, split.from, position, difficulties))
+    invariant identical(
+      difficulty,
+      total_difficulty(run, split.from, position, evidence.difficulties),
+    )
 
-    difficulty += difficulties.get(run.course.leg(position)) else return :too_few_finishers
+    difficulty += evidence.difficulties.get(run.course.leg(position)) else return :no_difficulty
   }
 
   known_pace = pace else return :no_pace

@@ -96,6 +96,7 @@ fn split_row(course: Course, judged: JudgedSplit) -> List<Text> {
       lost = if judged.lost() > 0 { times.format(judged.lost()) } else { "" }
     }
     :too_few_finishers => remarks.push("too few finishers")
+    :no_difficulty => remarks.push("too few usable times")
     :no_pace => remarks.push("too few splits to find a pace")
   }
 
