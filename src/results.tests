@@ -84,6 +84,16 @@ test "a comma in a name isn't taken for the separator" {
   expect parse(file).map(run => "{run.name} on {run.course.name}") == ["Mäki, Aino on A, 5,2 km"]
 }
 
+test "commas in the names don't hide the separator when a longer course comes later" {
+  all = parse("""
+    C 2,5 km;start;31;finish
+    Mäki, Aino;10.00;2.10;9.45
+    A 5,2 km;start;31;32;finish
+    Laine, Eero;10.00;2.10;5.00;9.45
+    """)
+  expect all.map(run => run.name) == ["Mäki, Aino", "Laine, Eero"]
+}
+
 test "a damaged file is read or refused, and never panics" (position: u16, new_byte: u8?) {
   var file = copy "A,start,31,finish\nAino,10:00,2:10,9:45\nB,start,finish\nEero,-,1:02:03\n".bytes
   index = Int(position) % file.size
