@@ -94,6 +94,30 @@ test "commas in the names don't hide the separator when a longer course comes la
   expect all.map(run => run.name) == ["Mäki, Aino", "Laine, Eero"]
 }
 
+const odd_names: List<Text> = ["Mäki", "Mäki, Aino", "C 2,5 km", "A; B", "A, start 2"]
+
+// Writes a row as a spreadsheet would, with quotes only if the name needs them.
+fn csv_row(name: Str, words: Str, separator: Str) -> Text {
+  cell = if name.contains(separator) { "\"{name}\"" } else { "{name}" }
+  "{cell}{separator}{words.replace(" ", separator)}\n"
+}
+
+test "any names and course lengths read back, with any separator" {
+  separator = each(",", ";", "\t")
+  course = each(odd_names)
+  runner = each(odd_names)
+  lengths = [each(0, 4), each(0, 4)]
+  var file = "{separator.repeat(each(0, 3))}\n"
+  for controls in lengths {
+    file.add(csv_row(course, "start {"31 ".repeat(controls)}finish", separator))
+    file.add(csv_row(runner, "10.00 {"2.10 ".repeat(controls)}9.45", separator))
+  }
+
+  all = parse(file)
+  expect all.map(run => run.splits.size - 1) == lengths
+  expect all.all(run => run.name == runner and run.course.name == course)
+}
+
 test "a damaged file is read or refused, and never panics" (position: u16, new_byte: u8?) {
   var file = copy "A,start,31,finish\nAino,10:00,2:10,9:45\nB,start,finish\nEero,-,1:02:03\n".bytes
   index = Int(position) % file.size
