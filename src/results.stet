@@ -42,13 +42,10 @@ pub fn Problem.message(self) -> Text {
 pub fn parse(bytes: [u8]) -> List<Run> {
   // Excel saves a Finnish CSV in Windows-1252, which has the same å, ä and ö as Latin-1.
   text = if bytes.utf8() is some(utf8) { "{utf8}" } else { Text.from_latin1(bytes) }
-  var reader = csv.reader(text, csv.guess_separator(text))
+  var reader = csv.reader(text, separator_of(text))
   var all = List<Run>(), course: Frozen<Course>? = none
 
-  while next_row(edit reader) {
-    cells = reader.row.map(cell => "{unicode.trim(cell)}")
-    if cells.all(cell => cell.is_empty()) { continue }
-
+  while next_row(edit reader) is some(cells) {
     {
       if is_heading(cells) {
         course = Frozen.of(parse_heading(cells))
@@ -63,9 +60,37 @@ pub fn parse(bytes: [u8]) -> List<Run> {
   all
 }
 
-fn next_row(edit reader: csv.Reader) -> Bool {
-  reader.next() catch e {
-    fail BadLine { line: e.line, problem: :not_csv("{e.kind.message()}") }
+const separators: List<csv.Separator> = [',', ';', '\t']
+
+// Returns the separator that makes the first row a heading. The library's guess expects no row to
+// be longer than the first, so it's only a last resort.
+fn separator_of(text: Str) -> csv.Separator {
+  for separator in separators {
+    if opens_with_heading(text, separator) { return separator }
+  }
+
+  csv.guess_separator(text)
+}
+
+fn opens_with_heading(text: Str, separator: csv.Separator) -> Bool {
+  var reader = csv.reader(text, separator)
+  row = next_row(edit reader) catch _ { return false }
+  cells = row else return false
+  if not is_heading(cells) { return false }
+  _ = parse_heading(cells) catch _ { return false }
+  true
+}
+
+// Returns the trimmed cells of the next row that isn't blank.
+fn next_row(edit reader: csv.Reader) -> List<Text>? {
+  loop {
+    has_row = reader.next() catch e {
+      fail BadLine { line: e.line, problem: :not_csv("{e.kind.message()}") }
+    }
+
+    if not has_row { return none }
+    cells = reader.row.map(cell => "{unicode.trim(cell)}")
+    if cells.any(cell => not cell.is_empty()) { return cells }
   }
 }
 
