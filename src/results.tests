@@ -22,6 +22,11 @@ test "a Finnish spreadsheet has semicolons, dots, padding and Latin-1" {
   expect all.size == 1 and all[0].name == "Mäki" and all[0].punches == [0, 130, 585]
 }
 
+test "a name from Excel keeps the letters that Latin-1 lacks" {
+  name = concat(["Sa", [0x9a], "a O", [0x92], "Brien-", [0x8e], "ukov"])
+  expect parse(concat(["B;start;finish\n", name, ";;9.45"]))[0].name == "Saša O’Brien-Žukov"
+}
+
 test "a byte-order mark isn't part of the course's name" {
   expect parse("\u{feff}B,start,finish\nAino,,9:45")[0].course.name == "B"
 }
