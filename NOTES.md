@@ -42,4 +42,4 @@
 - `--min-finishers` is at least 3.
 - One bad row, such as a time that goes backward, refuses the whole file, with its line number.
   Fractions of a second are refused, and so is a time over 4 billion seconds.
-- A file that isn't UTF-8 is read as Latin-1.
+- A file that isn't UTF-8 is read as Windows-1252.

@@ -3,6 +3,7 @@
 //
 //     Long,start,31,32,finish
 //     Aino Virtanen,10:00,2:10,-,9:45
+import charset
 import csv
 import unicode
 import ./runs { Course, Run }
@@ -40,8 +41,13 @@ pub fn Problem.message(self) -> Text {
 
 // Returns the runs in the file's order.
 pub fn parse(bytes: [u8]) -> List<Run> {
-  // Excel saves a Finnish CSV in Windows-1252, which has the same å, ä and ö as Latin-1.
-  text = if bytes.utf8() is some(utf8) { "{utf8}" } else { Text.from_latin1(bytes) }
+  // Excel saves a Finnish CSV in Windows-1252.
+  text = if bytes.utf8() is some(utf8) {
+    "{utf8}"
+  } else {
+    charset.table_for(:windows_1252).decode_lossy(bytes)
+  }
+
   var reader = csv.reader(text, separator_of(text))
   var all = List<Run>(), course: Frozen<Course>? = none
 
