@@ -8,6 +8,27 @@
 - **May a merged leg have a loss?** We say yes. Its one recorded time is compared with the sum of
   its legs' expected times, and the loss isn't divided among them.
 - **Who is a "member"?** We take it to be everyone in the file.
+- **Should the run-in link courses?** We give each runner one pace for every leg, but a slow course
+  may be nearly as quick as a fast one from the last control. If two courses share just that and
+  their first leg, and one takes 1.3 and 2 times as long on them, all of its runners "lose" 1:10 of
+  a 6:40 first leg. That strains rule 5. Each course could have its own run-in, which would then
+  often have too few finishers.
+- **Is a split of 0:00 a missing punch?** We take it as recorded. If a timing program writes 0:00,
+  or repeats a time, where a punch is missing, the next leg gets a false loss of about a leg's time.
+  Merging the two would cure that, but would drop a time that's in the file.
+- **Should a runner who skipped controls have a clean time?** We can't tell them from one whose punch
+  failed, so they get one for the shorter route, and can head their course's table, marked "missing
+  punch". They could be listed last, or get none if a merged split is far too quick.
+- **Should a repeated row be refused?** We count it as another runner. Three runners pasted in twice
+  pass for six finishers, and each has their own copy as company. Refusing would also turn away
+  namesakes with identical times.
+- **Should a pack count as one finisher?** We count each of its runners, so a mistake that most of a
+  small field made together looks like a hard leg. Counting it once would leave fewer estimates.
+- **Are three splits enough for a pace?** We say yes. Someone who gives up after one clean leg and
+  two bad ones is then called slow, and loses nothing. Asking for more would give them no estimate.
+- **Should a time of 24 hours or more be refused?** We accept it, as a rogaine can last that long.
+  But if a spreadsheet turns `24:33` into `24:33:00`, the report has losses of many hours. And company
+  has no dates, so punches that are a whole day apart count as together.
 
 ## Rules that must always hold
 1. My clean time and my losses add up to my recorded time, to the second.
@@ -16,7 +37,8 @@
 3. I get no mistake estimate for a leg that too few finishers ran.
 4. No loss is negative or longer than its leg took, so my clean time is never slower than my real
    one.
-5. Being slow on every leg isn't a mistake, and nor is sharing a leg with a faster course.
+5. Being slow on every leg isn't a mistake, and nor is sharing a leg with a faster course. Another
+   runner's lone mistake isn't charged to me.
 6. I'm only said to have traveled with someone if we were at the same controls at the same time.
    Each such stretch is noted once, at its full length.
 7. If I have a pace, and a split's legs have difficulties and enough finishers, I get an estimate for
@@ -28,8 +50,7 @@
   no estimate, and then the sheet says "too few usable times".
 - A merged split, or a split of 0:00, is no evidence about difficulty or pace.
 - A runner who did not finish gets a pace and losses up to their last punch, but no clean time.
-- A runner with a missing punch is treated as a finisher, and is marked in their course's table. If
-  they really skipped the control, their clean time is for the shorter route.
+- A runner with a missing punch is treated as a finisher, and is marked in their course's table.
 - If no split of a run has an estimate, no clean time is shown.
 - A leg has a direction, and a runner who runs it twice is one finisher of it.
 - "A typical finisher" is the geometric mean over all the courses that shared legs join together.

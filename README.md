@@ -39,7 +39,8 @@ course has a heading, with its name and control codes, and then a row for each r
 
 - Under `start` is the time of day, as `18:02` or `18:02:30`. It may be blank, as it's only used to
   find who ran together.
-- The other times count from the runner's start, as `8:01` or `1:08:01`. `8.01` works too.
+- The other times count from the runner's start, as `8:01` or `1:08:01`. `8.01` works too. In a
+  spreadsheet, keep them as text, or it may turn `24:33` into `24:33:00`, which is over a day.
 - A blank or `-` is a missing punch. A runner with no finish time did not finish.
 - If courses have different starts or finishes, name them apart, as in `start 2`.
 
@@ -55,7 +56,8 @@ the same two controls share their evidence about that leg.
 
 Times can't show everything. A runner who goes wrong on about half of their legs looks slow, and a
 leg where most runners go wrong looks hard, so those losses come out too low. Company is noted, but
-no time is adjusted for it.
+no time is adjusted for it. If two courses share only a couple of legs, and one course's runners are
+unusually quick on one of them, such as the run-in, they can all seem to lose time on the other.
 
 ## How accurate it is
 That depends on the size of the field. It hasn't been tried on a real race's results, so these
@@ -73,7 +75,7 @@ Other races can do worse: a separate set of made-up ones gave 79% of mistakes fo
 on a course, and 89% with 10. With a handful of runners, take the losses as rough.
 
 ## What's proved
-These hold whatever Python returns. An answer that can't be used gives no report, and exit code 1.
+These hold whatever Python returns.
 
 **Times**
 - A finisher's clean time and losses add up to their recorded time, to the second.
@@ -104,12 +106,13 @@ whether Python's numbers are good ones.
 
 ## What's checked as it runs
 That Python's answer is well formed, with numbers that are positive and finite, is checked on every
-call.
+call. An answer that can't be used gives no report, and exit code 1.
 
 ## What's only tested
 - The fit: that a leg with enough evidence gets a difficulty and a runner with enough splits gets a
   pace, that the paces come back in the runners' order, and that neither slowness nor a leg shared
-  with a faster course is taken for a mistake, even when punches are missing.
+  with a faster course is taken for a mistake, even when punches are missing. Among runners at even
+  paces, a lone mistake moves nobody's expected times, even on forked courses.
 - Accuracy. A test fails if any figure in the table above gets much worse.
 - The rest of reading the file, the exit codes and printing the report. For a relay of 14,000
   runners, a script checks every sheet's splits, losses and totals, every course's table, and the
