@@ -3,7 +3,6 @@
 //
 //     Long,start,31,32,finish
 //     Aino Virtanen,10:00,2:10,-,9:45
-import charset
 import csv
 import unicode
 import ./runs { Course, Run }
@@ -41,13 +40,7 @@ pub fn Problem.message(self) -> Text {
 
 // Returns the runs in the file's order.
 pub fn parse(bytes: [u8]) -> List<Run> {
-  // Excel saves a Finnish CSV in Windows-1252.
-  text = if bytes.utf8() is some(utf8) {
-    "{utf8}"
-  } else {
-    charset.table_for(:windows_1252).decode_lossy(bytes)
-  }
-
+  text = decode(bytes)
   var reader = csv.reader(text, separator_of(text))
   var all = List<Run>(), course: Frozen<Course>? = none
 
@@ -64,6 +57,21 @@ pub fn parse(bytes: [u8]) -> List<Run> {
   }
 
   all
+}
+
+// Windows-1252 is Latin-1, but with these in place of the control characters from 0x80 to 0x9f.
+const windows_chars: List<Char> =
+  "€\u{fffd}‚ƒ„…†‡ˆ‰Š‹Œ\u{fffd}Ž\u{fffd}\u{fffd}‘’“”•–—˜™š›œ\u{fffd}žŸ".char_list()
+
+// Excel saves a Finnish CSV in Windows-1252.
+fn decode(bytes: [u8]) -> Text {
+  if bytes.utf8() is some(utf8) { return utf8 }
+  var text = ""
+  for byte in bytes {
+    text.push_char(if 0x80 <= byte <= 0x9f { windows_chars[byte - 0x80] } else { Char(byte) })
+  }
+
+  text
 }
 
 const separators: List<csv.Separator> = [',', ';', '\t']
