@@ -231,3 +231,36 @@ test "a reader that goes away ends the tool with 141" with scenarios {
     expect process.wait_for_exit(1m) == 141
   })
 }
+
+// Everyone runs evenly. C takes twice as long as A on the first leg, and 4/3 as long on the run-in.
+test "a course that's quick on the run-in loses nothing on another shared leg" with scenarios {
+  with_tool(() => {
+    input = """
+      A,start,31,32,33,100,finish
+      A1,,2:40,6:40,9:52,12:16,12:40
+      A2,,3:00,7:30,11:06,13:48,14:15
+      A3,,3:20,8:20,12:20,15:20,15:50
+      A4,,3:40,9:10,13:34,16:52,17:25
+      A5,,4:00,10:00,14:48,18:24,19:00
+      A6,,3:20,8:20,12:20,15:20,15:50
+      C,start,31,42,43,100,finish
+      C1,,5:20,10:08,15:44,19:44,20:16
+      C2,,6:00,11:24,17:42,22:12,22:48
+      C3,,6:40,12:40,19:40,24:40,25:20
+      C4,,7:20,13:56,21:38,27:08,27:52
+      C5,,8:00,15:12,23:36,29:36,30:24
+      """
+    expect run_command("--runner C3", input: input).stdout.trim_end() == """
+      C3 (C)
+      Recorded 25:20 = clean run 25:20 + lost 0:00
+      Pace: 47% more time per leg than a typical finisher
+      Leg  Controls    Time  Expected  Lost
+        1  start-31    6:40      6:40
+        2  31-42       6:00      6:00
+        3  42-43       7:00      7:00
+        4  43-100      5:00      5:00
+        5  100-finish  0:40      1:00
+      """
+    expect run_command("", input: input).stdout.count("+ lost 0:00\n") == 11
+  })
+}
