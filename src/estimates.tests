@@ -193,6 +193,8 @@ test "a mistake on a forked course is found, and isn't blamed on another course"
 // What a runner would do with no mistake.
 data Plan { codes: Text, legs: List<Int>, missed: List<Int> }
 
+fn Plan.run(self) -> Run { samples.run(@codes, @legs, @missed) }
+
 const fork_position = 10
 
 // Three courses at different paces share only their first leg. Each may have forks, and a butterfly
@@ -233,7 +235,7 @@ test "a lone mistake moves nobody's expected times, whoever makes it" (seed: u64
     // This is over both 15% and 15 seconds, so it's a mistake.
     unlucky.legs[position] += unlucky.legs[position] / 5 + rng.between(30, 600)
 
-    race = actual.map(plan => samples.run(plan.codes, plan.legs, plan.missed))
+    race = actual.map(plan => plan.run())
     for runner, estimate in for_race(race, 3) {
       for judged in estimate.splits {
         planned = plans[runner].legs[judged.split.from..judged.split.to].sum()
@@ -241,6 +243,114 @@ test "a lone mistake moves nobody's expected times, whoever makes it" (seed: u64
         if is_forked and judged.verdict == :too_few_finishers { continue }
         expect judged.verdict == :expected(planned)
       }
+    }
+  }
+}
+
+// All four share the run-in. Otherwise the second shares a leg or more with the first and the
+// third, and the last shares nothing.
+fn chained_courses(edit rng: random.Rng) -> List<Text> {
+  from_first = ["31", "32", "33"][..rng.between(1, 3)].join(" ")
+  from_third = ["52", "53", "54"][rng.below(3)..].join(" ")
+  ["31 32 33 34 100", "{from_first} {from_third} 100", "51 52 53 54 100", "61 62 63 100"]
+}
+
+data EvenRunner { plan: Plan, pace: Int }
+
+// Each course has as many runners as `sizes` says. They keep to their own paces, but for the
+// run-in, which is as difficult for them as `run_ins` says.
+fn chained_race(edit rng: random.Rng, sizes: [Int], run_ins: [Int]) -> List<EvenRunner> {
+  var runners = List<EvenRunner>(), difficulties = Map<Leg, Int>()
+  for index, route in chained_courses(edit rng) {
+    course = samples.course(route)
+    forest = List.filled_by(course.controls.size - 2, position => {
+      difficulties.get_or_insert(course.leg(position), rng.between(4, 30))
+    })
+
+    course_pace = rng.between(8, 20)
+    for _ in 0..sizes[index] {
+      pace = course_pace + rng.between(0, 6)
+      times = (forest + [run_ins[index]]).map(difficulty => difficulty * pace)
+      runners.push(EvenRunner { plan: Plan { codes: route, legs: times, missed: [] }, pace })
+    }
+  }
+
+  runners
+}
+
+fn Estimate.before_run_in(self) -> [JudgedSplit] { @splits[..@splits.size - 1] }
+
+test "the other legs decide how paces compare, however few runners join the courses" (seed: u64) {
+  var rng = random.new(seed)
+  sizes = [rng.between(3, 7), rng.between(1, 5), rng.between(3, 7), rng.between(3, 7)]
+  run_ins = List.filled_by(4, _ => rng.between(4, 12))
+  runners = chained_race(edit rng, sizes, run_ins)
+  all = for_race(runners.map(runner => runner.plan.run()), 3)
+  for judged in all.flat_map(estimate => estimate.before_run_in()) {
+    expect judged.verdict == :expected(judged.split.seconds)
+  }
+
+  scales = List.filled_by(sizes[..3].sum(), i => (all[i].pace else 0.0) / F64(runners[i].pace))
+  expect scales.all(scale => (scale / scales[0] - 1.0).abs() < 1e-6)
+}
+
+test "a course's speed on the run-in moves no other expected time, in an uneven race" (seed: u64) {
+  var rng = random.new(seed)
+  sizes = [rng.between(1, 7), rng.between(3, 7), rng.between(1, 7), rng.between(0, 7)]
+  var plans = chained_race(edit rng, sizes, [2; 4]).map(runner => runner.plan)
+  for edit plan in plans {
+    for edit seconds in plan.legs {
+      seconds += rng.below(seconds / 8) + if rng.chance(0.2) { rng.between(30, 300) } else { 0 }
+    }
+  }
+
+  before = for_race(plans.map(plan => plan.run()), 3)
+  var factors = Map<Text, Int>()
+  for edit plan in plans {
+    plan.legs[plan.legs.size - 1] *= factors.get_or_insert(plan.codes, rng.between(1, 4))
+  }
+
+  for runner, estimate in for_race(plans.map(plan => plan.run()), 3) {
+    expect estimate.before_run_in() == before[runner].before_run_in()
+  }
+}
+
+test "the run-in joins courses that nothing else does, and is judged like any leg" {
+  race = samples.field("31 32 100", [100; 4], [100; 5])
+    + samples.field("41 42 100", [300, 300, 300, 100], [400; 4])
+    + [samples.run("41 42 100", [1200, 1200, 1200, 500])]
+  all = for_race(race, 5)
+  expect [all[0], all[9]].map(estimate => (estimate.pace else 0.0).to_fixed(2)) == ["0.50", "2.00"]
+  expect all.map(estimate => estimate.lost) == List.filled(9, 0) + [100]
+}
+
+test "the run-in is one of the three splits that give a pace, on a course of any size" {
+  position = each(0..3)
+  var times = [100; 3], losses = [0; 3]
+  times[position] = 120
+  losses[position] = 20
+  race = [samples.run("31 100", times)]
+    + samples.field("31 100", [100; 3], List.filled(each(0, 1, 4), 100))
+    + samples.field("31 32 33 31 100", [100; 6], [100; 5])
+  all = for_race(race, 5)
+  expect all[0].losses() == losses
+  expect all.flat_map(estimate => estimate.splits).all(judged => judged.verdict == :expected(100))
+}
+
+// Two runners can't outvote a mistake, and the first and third courses are only joined through
+// them.
+test "a lone mistake on a small course that joins two others is charged to nobody else" (
+  seed: u64,
+) {
+  var rng = random.new(seed)
+  sizes = [rng.between(3, 7), rng.between(1, 2), rng.between(3, 7), rng.between(0, 7)]
+  plans = chained_race(edit rng, sizes, [6; 4]).map(runner => runner.plan)
+  unlucky = sizes[0]
+  for position, seconds in plans[unlucky].legs {
+    var actual = copy plans
+    actual[unlucky].legs[position] += seconds / 5 + rng.between(30, 600)
+    for runner, estimate in for_race(actual.map(plan => plan.run()), 3) {
+      expect runner == unlucky or estimate.lost == 0
     }
   }
 }
