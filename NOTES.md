@@ -8,11 +8,6 @@
 - **May a merged leg have a loss?** We say yes. Its one recorded time is compared with the sum of
   its legs' expected times, and the loss isn't divided among them.
 - **Who is a "member"?** We take it to be everyone in the file.
-- **Should the run-in link courses?** We give each runner one pace for every leg, but a slow course
-  may be nearly as quick as a fast one from the last control. If two courses share just that and
-  their first leg, and one takes 1.3 and 2 times as long on them, all of its runners "lose" 1:10 of
-  a 6:40 first leg. That strains rule 5. Each course could have its own run-in, which would then
-  often have too few finishers.
 - **Is a split of 0:00 a missing punch?** We take it as recorded. If a timing program writes 0:00,
   or repeats a time, where a punch is missing, the next leg gets a false loss of about a leg's time.
   Merging the two would cure that, but would drop a time that's in the file.
@@ -43,6 +38,7 @@
    Each such stretch is noted once, at its full length.
 7. If I have a pace, and a split's legs have difficulties and enough finishers, I get an estimate for
    it. It's measured against my own pace times the sum of those difficulties.
+8. I'm charged nothing on another leg because my course is relatively quick on the run-in.
 
 ## Other rules
 - A runner needs three unmerged splits, on legs with enough finishers, to have a pace. With fewer,
@@ -54,6 +50,11 @@
 - If no split of a run has an estimate, no clean time is shown.
 - A leg has a direction, and a runner who runs it twice is one finisher of it.
 - "A typical finisher" is the geometric mean over all the courses that shared legs join together.
+- Toward a runner's pace, their run-in is compared only with others' on the same course, which is the
+  same name and controls. If fewer than three there have a time for it, their other legs set the pace.
+- One or two runners may be all that joins two courses, apart from the run-in, and rule 5 still holds
+  then. If they disagree by 15% or more about how the courses compare, the run-in breaks the tie. If
+  they leave one course 15% or more slow on the run-in, it's judged by that course's standard.
 - The start and the finish count as controls for company. A missing punch ends a stretch.
 - If a loop takes 30 seconds or less, a runner can match two of a companion's laps. Those are separate
   stretches, which may overlap, but a line names that companion once.

@@ -49,6 +49,10 @@ A clean leg should take pace × difficulty. Python fits the two in turn with `st
 then with `geometric_mean` over the times that look clean (src/fitter.py). Courses that go between
 the same two controls share their evidence about that leg.
 
+The run-in, which is the leg that ends at the finish, is shared and judged like any other. But a slow
+course may be nearly as quick there as a fast one. So where other legs join two courses, directly or
+through further courses, those legs decide how their paces compare. The run-in joins the rest.
+
 - A split is a **mistake** if it's at least 15 seconds and 15% over its expected time. All of that
   excess is lost. Every other split counts toward the clean time just as it was run.
 - A leg needs **5 finishers** for an estimate, or the number given by `--min-finishers`.
@@ -56,8 +60,11 @@ the same two controls share their evidence about that leg.
 
 Times can't show everything. A runner who goes wrong on about half of their legs looks slow, and a
 leg where most runners go wrong looks hard, so those losses come out too low. Company is noted, but
-no time is adjusted for it. If two courses share only a couple of legs, and one course's runners are
-unusually quick on one of them, such as the run-in, they can all seem to lose time on the other.
+no time is adjusted for it.
+
+If one course is relatively quick on the run-in, another's runners can all seem to lose time on the
+run-in itself. And if two courses share only a couple of other legs, and one is unusually quick on one
+of those, such as a road leg, its runners can still all seem to lose time on the other.
 
 ## How accurate it is
 That depends on the size of the field. It hasn't been tried on a real race's results, so these
@@ -67,12 +74,12 @@ between 30 seconds and 5 minutes.
 
 | Runners on a course | Mistakes found | Clean legs flagged | Clean times off by, on average |
 |-:|-|-|-|
-| 5 | 86% (worst race 68%) | 0.5% | 2.9% (worst race 7.5%) |
-| 10 | 94% (worst race 86%) | 0.5% | 1.5% (worst race 3.2%) |
-| 25 | 95% (worst race 90%) | 0.5% | 1.2% (worst race 1.7%) |
+| 5 | 85% (worst race 65%) | 0.8% | 3.2% (worst race 8.8%) |
+| 10 | 93% (worst race 86%) | 0.7% | 1.6% (worst race 3.5%) |
+| 25 | 95% (worst race 91%) | 0.5% | 1.2% (worst race 1.7%) |
 
-Other races can do worse: a separate set of made-up ones gave 79% of mistakes found with 5 runners
-on a course, and 89% with 10. With a handful of runners, take the losses as rough.
+Other races can do worse: a separate set of made-up ones, tried on an earlier fit, gave 79% of mistakes
+found with 5 runners on a course, and 89% with 10. With a handful of runners, take the losses as rough.
 
 ## What's proved
 These hold whatever Python returns.
@@ -112,7 +119,8 @@ call. An answer that can't be used gives no report, and exit code 1.
 - The fit: that a leg with enough evidence gets a difficulty and a runner with enough splits gets a
   pace, that the paces come back in the runners' order, and that neither slowness nor a leg shared
   with a faster course is taken for a mistake, even when punches are missing. Among runners at even
-  paces, a lone mistake moves nobody's expected times, even on forked courses.
+  paces, a lone mistake moves nobody's expected times, even on forked courses. How quick a course is
+  on the run-in moves no other leg's expected time, but for a tie that NOTES.md describes.
 - Accuracy. A test fails if any figure in the table above gets much worse.
 - The rest of reading the file, the exit codes and printing the report. For a relay of 14,000
   runners, a script checks every sheet's splits, losses and totals, every course's table, and the

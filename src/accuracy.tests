@@ -43,10 +43,11 @@ fn estimated(race: [Planted]) -> List<(Planted, Estimate)> {
 }
 
 // Returns the percentage of planted mistakes that were reported, and of clean legs that were.
-fn percents_reported(race: [(Planted, Estimate)]) -> (F64, F64) {
+fn percents_reported(race: [(Planted, Estimate)], with_run_in: Bool = true) -> (F64, F64) {
   var planted = 0, found = 0, clean_legs = 0, false_alarms = 0
   for (runner, estimate) in race {
     for position, mistake in runner.mistakes {
+      if position == runner.mistakes.size - 1 and not with_run_in { continue }
       is_reported = estimate.splits[position].lost() > 0
       if mistake > 0 { planted += 1 } else { clean_legs += 1 }
       if is_reported and mistake > 0 { found += 1 }
@@ -85,10 +86,11 @@ test "clean times are close to the true ones" {
 
 // These are the percentages that README.md gives. Each is a little worse than what was measured, so
 // that they catch a fit that gets worse. The last two are for the worst single race.
-table Field | runners: Int | found: F64 | error: F64 | worst_found: F64 | worst_error: F64 {
-  small     | 5            | 85.0       | 3.1        | 65.0             | 8.0
-  medium    | 10           | 92.0       | 1.6        | 85.0             | 3.5
-  large     | 25           | 94.0       | 1.25       | 89.0             | 1.8
+table Field | runners: Int | found: F64 | flagged: F64 | error: F64 | worst_found: F64
+    | worst_error: F64 {
+  small  | 5  | 85.0 | 0.9 | 3.3  | 63.0 | 9.0
+  medium | 10 | 92.0 | 0.7 | 1.6  | 85.0 | 3.5
+  large  | 25 | 94.0 | 0.7 | 1.25 | 89.0 | 1.8
 }
 
 test "accuracy holds up as far as the size of the field allows" {
@@ -103,7 +105,8 @@ test "accuracy holds up as far as the size of the field allows" {
   pooled = races.flat_map(race => race)
   (found, false_alarms) = percents_reported(pooled)
   expect found >= field.found
-  expect false_alarms <= 0.7
+  expect false_alarms <= field.flagged
+  expect percents_reported(pooled, with_run_in: false).1 <= 0.7
   expect percent_error(pooled) < field.error
 }
 

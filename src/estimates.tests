@@ -286,8 +286,13 @@ test "the other legs decide how paces compare, however few runners join the cour
   run_ins = List.filled_by(4, _ => rng.between(4, 12))
   runners = chained_race(edit rng, sizes, run_ins)
   all = for_race(runners.map(runner => runner.plan.run()), 3)
-  for judged in all.flat_map(estimate => estimate.before_run_in()) {
-    expect judged.verdict == :expected(judged.split.seconds)
+  for estimate in all {
+    for judged in estimate.before_run_in() {
+      leg = estimate.run.course.leg(judged.split.from)
+      is_rare = sizes[1] < 3 and leg.origin.starts_with("3") and leg.target.starts_with("5")
+      expect judged.verdict
+        == if is_rare { :too_few_finishers } else { :expected(judged.split.seconds) }
+    }
   }
 
   scales = List.filled_by(sizes[..3].sum(), i => (all[i].pace else 0.0) / F64(runners[i].pace))

@@ -3,7 +3,7 @@ from __future__ import annotations
 
 from collections import Counter, defaultdict
 from heapq import heappop, heappush
-from statistics import geometric_mean, median
+from statistics import geometric_mean, median, median_high, median_low
 from typing import NamedTuple
 
 from stet import Fit, Leg, Runner
@@ -20,19 +20,27 @@ TOLERANCE = 1e-4
 # is a mistake (estimates.stet), so this stops short by more than rounding could add.
 CLEAN_FACTOR = 1.15 - 1e-9
 
+# The fewest runners among whom a lone mistake is outvoted.
+QUORUM = 3
+
 
 class Entry(NamedTuple):
     """A runner, with each leg as an (origin, target) tuple, which is quicker to hash than a Leg."""
 
+    course: tuple[str, ...]  # Its name, and then its controls.
     is_finished: bool
-    timings: list[tuple[tuple[str, str], int]]
+    timings: list[tuple[tuple, int]]
+
+    # with_run_ins_apart sets these.
+    run_ins: list[tuple[tuple, int]] = []
+    has_rare_run_in: bool = False  # Too few ran it on this course to tell what's normal for them.
 
     @staticmethod
     def of(runner: Runner) -> Entry:
         timings = [((timing.leg.origin, timing.leg.target), timing.seconds) for timing in runner.timings]
-        return Entry(runner.is_finished, timings)
+        return Entry((runner.course.name, *runner.course.controls), runner.is_finished, timings)
 
-    def legs(self) -> set[tuple[str, str]]:
+    def legs(self) -> set[tuple]:
         return {leg for leg, _ in self.timings}
 
     def on(self, legs) -> Entry:
@@ -40,62 +48,105 @@ class Entry(NamedTuple):
         return self._replace(timings=[(leg, seconds) for leg, seconds in self.timings if leg in legs])
 
 
+class Group(NamedTuple):
+    """Legs that enough runners tie to one scale, and a first guess on that scale."""
+
+    guess: dict[tuple, float]  # Each leg's difficulty.
+    paces: dict[int, list[float]]  # For each runner, their pace on each of these legs that they ran.
+    run_ins: dict[tuple, float]  # The difficulty of those runners' run-ins.
+
+
 def fit(runners: list[Runner], min_finishers: int, min_legs: int) -> Fit:
     entries = [Entry.of(runner) for runner in runners]
-    evidence = usable_evidence([entry for entry in entries if entry.is_finished], min_finishers, min_legs)
+    finishers = {runner: entry for runner, entry in enumerate(entries) if entry.is_finished}
+    evidence = with_run_ins_apart(usable_evidence(finishers, min_finishers, min_legs))
+    groups = list(firm_groups(evidence))
     difficulties = {}
-    for field, guess in linked_fields(evidence):
-        difficulties |= fit_field(field, guess)
+    for field, guess in linked_fields(groups):
+        difficulties |= fit_field([evidence[runner] for runner in field], guess)
 
     # Those who gave up had no say in the difficulties, but are measured against them.
     measured = [entry.on(difficulties) for entry in entries]
     paces = [
-        pace_of(entry, difficulties, clean_mean) if len(entry.timings) >= min_legs else None
-        for entry in measured
+        pace_of(evidence.get(runner, entry), difficulties, clean_mean) if len(entry.timings) >= min_legs else None
+        for runner, entry in enumerate(measured)
     ]
-    return Fit(paces, {Leg(*leg): difficulty for leg, difficulty in difficulties.items()})
+
+    # The scale between two groups may rest on one runner's mistake. That would make everyone in one
+    # of them look slow on the run-in, so it's then judged by that group's standard.
+    for group in groups:
+        for leg, times in run_in_times(evidence, {runner: paces[runner] for runner in group.paces}).items():
+            if len(times) >= QUORUM and clean_mean(times) > difficulties[leg] * CLEAN_FACTOR:
+                difficulties[leg] = clean_mean(times)
+
+    return Fit(paces, {Leg(*leg): difficulty for leg, difficulty in difficulties.items() if not is_course_copy(leg)})
 
 
 def usable_evidence(entries, min_finishers, min_legs):
     """Drops legs with too few runners and runners with too few legs, until neither is left."""
     while True:
-        counts = Counter(leg for entry in entries for leg in entry.legs())
+        counts = Counter(leg for entry in entries.values() for leg in entry.legs())
         legs = {leg for leg, count in counts.items() if count >= min_finishers}
-        kept = [entry for entry in (entry.on(legs) for entry in entries) if len(entry.timings) >= min_legs]
+        trimmed = {runner: entry.on(legs) for runner, entry in entries.items()}
+        kept = {runner: entry for runner, entry in trimmed.items() if len(entry.timings) >= min_legs}
         if len(kept) == len(entries):
             return kept
         entries = kept
 
 
-def linked_fields(entries):
-    """Yields each group of runners that shared legs join, with a guess at their legs' difficulties."""
+def with_run_ins_apart(entries):
+    """Returns the entries, with each run-in moved from their timings to their run_ins.
+
+    A slow course may be nearly as quick as a fast one from the last control, so the run-in mustn't
+    say how their paces compare. It can still compare runners on one course. So its place among the
+    timings goes to a copy that no other course shares, as the leg (origin, target, course).
+    """
+    finishes = {entry.course[-1] for entry in entries.values()}
+    counts = Counter((leg, entry.course) for entry in entries.values() for leg in entry.legs() if leg[1] in finishes)
+
+    def apart(entry):
+        others = [(leg, seconds) for leg, seconds in entry.timings if leg[1] not in finishes]
+        run_ins = [(leg, seconds) for leg, seconds in entry.timings if leg[1] in finishes]
+        if others and any(counts[leg, entry.course] < QUORUM for leg, _ in run_ins):
+            return entry._replace(timings=others, run_ins=run_ins, has_rare_run_in=True)
+        copies = [((*leg, entry.course), seconds) for leg, seconds in run_ins]
+        return entry._replace(timings=others + copies, run_ins=run_ins)
+
+    return {runner: apart(entry) for runner, entry in entries.items()}
+
+
+def is_course_copy(leg):
+    return len(leg) == 3
+
+
+def firm_groups(entries):
+    """Yields groups, so that each leg is in one. A runner may have legs in several."""
     times_on = defaultdict(list)
-    for runner, entry in enumerate(entries):
+    for runner, entry in entries.items():
         for leg, seconds in entry.timings:
             times_on[leg].append((runner, seconds))
 
     reached = set()
     for leg in sorted(times_on, key=lambda leg: (-len(times_on[leg]), leg)):  # The file's order breaks no tie.
         if leg not in reached:
-            field, guess = guess_from(leg, entries, times_on)
-            reached.update(guess)
-            yield field, guess
+            group = group_from(leg, entries, times_on, reached)
+            reached.update(group.guess)
+            yield group
 
 
-def guess_from(first_leg, entries, times_on):
-    """Returns the runners that are linked to this leg, and their legs' difficulties relative to it.
+def group_from(first_leg, entries, times_on, reached):
+    """Returns the group that grows from this leg, without the legs that others have reached.
 
-    Rounds of medians can't mend a wrong scale between two groups of runners, such as two courses,
-    or those who missed different punches. Each group's own legs outvote a shared one, which then
-    looks like a mistake by everyone in one group. So the legs are put on one scale first, one at a
+    Rounds of medians can't mend a wrong scale between two sets of runners, such as two courses,
+    or those who missed different punches. Each set's own legs outvote a shared one, which then
+    looks like a mistake by everyone in one set. So the legs are put on one scale first, one at a
     time. The next is always the leg with the most witnesses, who are those of its runners that have
-    a pace so far. That way no scale rests on one runner's mistake if others could outvote it.
+    a pace so far. The group ends when they're too few to outvote a mistake.
     """
-    guess, witnesses, waiting = {}, Counter(), [(0, first_leg)]
-    paces = {}  # For each runner who's been reached, their pace on each leg in `guess`.
+    guess, paces, witnesses, waiting = {}, {}, Counter(), [(0, first_leg)]
     while waiting:
         _, leg = heappop(waiting)
-        if leg in guess:
+        if leg in guess or leg in reached:
             continue
         times = [seconds / median(paces[runner]) for runner, seconds in times_on[leg] if runner in paces]
         guess[leg] = 1.0 if leg == first_leg else median(times)
@@ -103,10 +154,68 @@ def guess_from(first_leg, entries, times_on):
         newcomers = [entries[runner] for runner in {runner for runner, _ in times_on[leg] if runner not in paces}]
         for other, count in Counter(other for entry in newcomers for other in entry.legs()).items():
             witnesses[other] += count
-            heappush(waiting, (-witnesses[other], other))
+            if witnesses[other] >= QUORUM:
+                heappush(waiting, (-witnesses[other], other))
         for runner, seconds in times_on[leg]:
             paces.setdefault(runner, []).append(seconds / guess[leg])
-    return [entries[runner] for runner in paces], guess
+
+    run_ins = run_in_times(entries, {runner: median(own) for runner, own in paces.items()})
+    return Group(guess, paces, {leg: clean_mean(times) for leg, times in run_ins.items()})
+
+
+def linked_fields(groups):
+    """Yields each field of runners that shared legs join, with a guess at their legs' difficulties.
+
+    The next group to join is always the one that shares the most runners with the field. So a run-in
+    only brings in a group when no runner can.
+    """
+    groups_with = defaultdict(list)  # For each runner, and each run-in.
+    for index, group in enumerate(groups):
+        for link in [*group.paces, *group.run_ins]:
+            groups_with[link].append(index)
+
+    joined = set()
+    for first in range(len(groups)):
+        if first in joined:
+            continue
+        field, shared, waiting = Group({}, {}, {}), Counter(), [(0, first)]
+        while waiting:
+            _, index = heappop(waiting)
+            if index in joined:
+                continue
+            joined.add(index)
+            group = groups[index]
+            join(field, group, 1.0 if index == first else scale_between(field, group))
+            for link in [*group.paces, *group.run_ins]:
+                for other in groups_with.pop(link, []):
+                    shared[other] += link in group.paces
+                    heappush(waiting, (-shared[other], other))
+        yield field.paces.keys(), field.guess
+
+
+def scale_between(field, group):
+    """Returns the factor that puts a group's difficulties on the field's scale.
+
+    The runners that they share decide it. The run-in only votes if there are none, or they're split.
+    """
+    votes = [
+        median_low(own) / median_low(field.paces[runner])  # Of two paces, the slower has the mistake.
+        for runner, own in group.paces.items()
+        if runner in field.paces
+    ]
+    by_run_in = [field.run_ins[leg] / own for leg, own in group.run_ins.items() if leg in field.run_ins]
+    if by_run_in and (not votes or median_high(votes) > median_low(votes) * CLEAN_FACTOR):
+        votes.append(median(by_run_in))
+    return median(votes)
+
+
+def join(field, group, scale):
+    for leg, difficulty in group.guess.items():
+        field.guess[leg] = difficulty * scale
+    for runner, own in group.paces.items():
+        field.paces.setdefault(runner, []).extend(pace / scale for pace in own)
+    for leg, difficulty in group.run_ins.items():
+        field.run_ins.setdefault(leg, difficulty * scale)
 
 
 def fit_field(entries, guess):
@@ -136,13 +245,21 @@ def times_at_unit_pace(entries, paces):
     """Returns each leg's times, with each runner's pace divided out."""
     times = defaultdict(list)
     for entry, pace in zip(entries, paces):
-        for leg, seconds in entry.timings:
+        for leg, seconds in entry.timings + entry.run_ins:
             times[leg].append(seconds / pace)
     return times
 
 
+def run_in_times(entries, paces):
+    """Returns each run-in's times at unit pace, for just the runners who are keys of `paces`."""
+    return times_at_unit_pace([entries[runner]._replace(timings=[]) for runner in paces], paces.values())
+
+
 def pace_of(entry, difficulties, average):
-    return average([seconds / difficulties[leg] for leg, seconds in entry.timings])
+    paces = [seconds / difficulties[leg] for leg, seconds in entry.timings]
+    if entry.has_rare_run_in:  # It's taken to be clean, so that it still helps to outvote a mistake.
+        paces.append(median_low(paces))
+    return average(paces)
 
 
 def clean_mean(values):

@@ -3,7 +3,7 @@
 must only panic explicitly
 
 import glue
-import ./runs { Leg, Run }
+import ./runs { Course, Leg, Run }
 import ./times { Seconds }
 
 // With fewer legs than this, a mistake can't be told from a slow pace.
@@ -11,7 +11,7 @@ pub const min_legs_for_pace = 3
 
 // One leg's time, from a punch at each of its ends.
 pub data Timing { leg: Leg, seconds: Seconds }
-pub data Runner { is_finished: Bool, timings: List<Timing> }
+pub data Runner { course: Course, is_finished: Bool, timings: List<Timing> }
 
 pub type Positive = F64 where 0.0 < it <= F64.max_value()
 
@@ -34,7 +34,9 @@ pub data FitFailed { message: Text }
 // The runner is as the race recorded them, with a timing for each single leg that took some time.
 spec fn describes(runner: Runner, run: Run) -> Bool {
   singles = run.splits.filter(split => split.to - split.from == 1 and split.seconds != 0)
-  runner.is_finished == (run.last_punched == run.punches.size - 1)
+  runner.course.name == run.course.name
+    and runner.course.controls == run.course.controls
+    and runner.is_finished == (run.last_punched == run.punches.size - 1)
     and runner.timings.size == singles.size
     and every i, split in singles {
       runner.timings[i].seconds == split.seconds
@@ -64,7 +66,11 @@ pub fn fit(race: [Run], min_finishers: Int) -> Fit {
     }
   }
 
-  runners = race.map(run => Runner { is_finished: run.is_finished(), timings: timings(run) })
+  runners = race.map(run => Runner {
+    course: run.course,
+    is_finished: run.is_finished(),
+    timings: timings(run),
+  })
 
   match Fitter.fit(runners, min_finishers, min_legs_for_pace) {
     :ok(fitted) if fitted.paces.size == race.size => fitted
