@@ -2,6 +2,7 @@
 from __future__ import annotations
 
 from collections import Counter, defaultdict
+from functools import cache
 from heapq import heappop, heappush
 from statistics import geometric_mean, median, median_high, median_low
 from typing import NamedTuple
@@ -24,6 +25,12 @@ CLEAN_FACTOR = 1.15 - 1e-9
 QUORUM = 3
 
 
+@cache
+def interned(*parts):
+    """Returns the same tuple for equal parts, which makes the fit's many lookups quicker."""
+    return parts
+
+
 class Entry(NamedTuple):
     """A runner, with each leg as an (origin, target) tuple, which is quicker to hash than a Leg."""
 
@@ -37,15 +44,15 @@ class Entry(NamedTuple):
 
     @staticmethod
     def of(runner: Runner) -> Entry:
-        timings = [((timing.leg.origin, timing.leg.target), timing.seconds) for timing in runner.timings]
-        return Entry((runner.course.name, *runner.course.controls), runner.is_finished, timings)
+        timings = [(interned(timing.leg.origin, timing.leg.target), timing.seconds) for timing in runner.timings]
+        return Entry(interned(runner.course.name, *runner.course.controls), runner.is_finished, timings)
 
     def legs(self) -> set[tuple]:
         return {leg for leg, _ in self.timings}
 
     def on(self, legs) -> Entry:
         """Returns this runner with only their timings on these legs."""
-        return self._replace(timings=[(leg, seconds) for leg, seconds in self.timings if leg in legs])
+        return self._replace(timings=[timing for timing in self.timings if timing[0] in legs])
 
 
 class Group(NamedTuple):
@@ -105,8 +112,8 @@ def with_run_ins_apart(entries):
     counts = Counter((leg, entry.course) for entry in entries.values() for leg in entry.legs() if leg[1] in finishes)
 
     def apart(entry):
-        others = [(leg, seconds) for leg, seconds in entry.timings if leg[1] not in finishes]
         run_ins = [(leg, seconds) for leg, seconds in entry.timings if leg[1] in finishes]
+        others = [timing for timing in entry.timings if timing[0][1] not in finishes]
         if others and any(counts[leg, entry.course] < QUORUM for leg, _ in run_ins):
             return entry._replace(timings=others, run_ins=run_ins, has_rare_run_in=True)
         copies = [((*leg, entry.course), seconds) for leg, seconds in run_ins]
