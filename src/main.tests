@@ -264,3 +264,80 @@ test "a course that's quick on the run-in loses nothing on another shared leg" w
     expect run_command("", input: input).stdout.count("+ lost 0:00\n") == 11
   })
 }
+
+// Three runners with no mistakes. The middle one is the typical finisher.
+const trio = """
+  A,start,31,32,33,100,finish
+  A1,,2:40,6:40,9:52,12:32,13:04
+  A2,,3:20,8:20,12:20,15:40,16:20
+  A3,,4:10,10:25,15:25,19:35,20:25
+  """
+
+// Returns the sheets of the runners named X, when these rows follow the trio's.
+fn sheets_of_x(rows: [Str]) -> Text {
+  result = run_command("--min-finishers 3 --runner X", input: "{trio}\n{rows.join("\n")}\n")
+  expect result.exit_code == 0 and result.stderr == ""
+  result.stdout.trim_end()
+}
+
+test "a time of zero is a missing punch" with scenarios {
+  with_tool(() => {
+    expect sheets_of_x(["X,,0:00,8:20,12:20,15:40,16:20", "X,,3:20,8:20,0:00,15:40,16:20"]) == """
+      X (A)
+      Recorded 16:20 = clean run 16:20 + lost 0:00
+      Pace: the same as a typical finisher's
+      Leg  Controls    Time  Expected  Lost
+      1-2  start-32    8:20      8:20        no punch at 31
+        3  32-33       4:00      4:00
+        4  33-100      3:20      3:20
+        5  100-finish  0:40      0:40
+
+      X (A)
+      Recorded 16:20 = clean run 16:20 + lost 0:00
+      Pace: the same as a typical finisher's
+      Leg  Controls    Time  Expected  Lost
+        1  start-31    3:20      3:20
+        2  31-32       5:00      5:00
+      3-4  32-100      7:20      7:20        no punch at 33
+        5  100-finish  0:40      0:40
+      """
+  })
+}
+
+test "a repeated time is a missing punch, except at the finish" with scenarios {
+  with_tool(() => {
+    rows = [
+      "X,,3:20,3:20,12:20,15:40,16:20",
+      "X,,3:20,8:20,12:20,15:40,15:40",
+      "X,,3:20,8:20,12:20,0:00,0:00",
+    ]
+    expect sheets_of_x(rows) == """
+      X (A)
+      Recorded 16:20 = clean run 16:20 + lost 0:00
+      Pace: the same as a typical finisher's
+      Leg  Controls    Time  Expected  Lost
+        1  start-31    3:20      3:20
+      2-3  31-33       9:00      9:00        no punch at 32
+        4  33-100      3:20      3:20
+        5  100-finish  0:40      0:40
+
+      X (A)
+      Recorded 15:40 = clean run 15:40 + lost 0:00
+      Pace: the same as a typical finisher's
+      Leg  Controls    Time  Expected  Lost
+        1  start-31    3:20      3:20
+        2  31-32       5:00      5:00
+        3  32-33       4:00      4:00
+        4  33-100      3:20      3:20
+        5  100-finish  0:00      0:40
+
+      X (A)
+      Did not finish
+      Pace: the same as a typical finisher's
+      Leg  Controls  Time  Expected  Lost
+        1  start-31  3:20      3:20
+        2  31-32     5:00      5:00
+        3  32-33     4:00      4:00
+      """
+  })
+}
