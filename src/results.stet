@@ -125,16 +125,31 @@ fn parse_heading(cells: [Text]) -> Course {
   Course { name: cells[0], controls }
 }
 
+// The cell has nothing new to say: no time, a time of zero, or at a control, the last punch's
+// again.
+spec fn shows_no_punch(cell: Str, position: Size, punches: [Seconds?], finish: Int) -> Bool {
+  if is_missing(cell) { return true }
+  time = times.parse_elapsed(cell) else return false
+  time == 0
+    or (position != finish and any last in 0..position {
+      punches.get(last) is some(some(before))
+        and before == time
+        and every between in last + 1..position { punches.get(between) is some(none) }
+    })
+}
+
 fn parse_run(cells: [Text], course: Frozen<Course>) -> Run {
-  // **Each punch comes from the cell under its control, and is missing only if that cell says so.**
+  // **Each punch comes from the cell under its control, and is missing just when that cell says
+  // so.**
   claim if succeeds {
     result.name == cells[0]
       and result.course == course
       and every position in 1..course.controls.size {
         cell = cells[1 + position]
+        is_unpunched = shows_no_punch(cell, position, result.punches, course.controls.size - 1)
         match result.punches[position] {
-          some(time) => not is_missing(cell) and times.parse_elapsed(cell) == time
-          none => is_missing(cell)
+          some(time) => not is_unpunched and times.parse_elapsed(cell) == time
+          none => is_unpunched
         }
       }
   }

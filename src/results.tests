@@ -17,6 +17,33 @@ test "a blank or dashes are a missing punch" {
   expect all[0].punches == [0, none, none, none, 585]
 }
 
+test "a run reads the same, however its missing punches are written" {
+  heading = "Long,start,31,32,33,finish\nAino,0:00"
+  var dashed = "{heading}", written = "{heading}", last_punch = "0:00"
+  for position in 1..=4 {
+    if each(true, false) {
+      last_punch = "{position}:30"
+      dashed.add(",{last_punch}")
+      written.add(",{last_punch}")
+    } else {
+      dashed.add(",-")
+      written.add(
+        ",{each("", "0:00", "00.00.00", if position < 4 { last_punch[..] } else { "--" })}"
+      )
+    }
+  }
+
+  expect parse(written) == parse(dashed)
+  expect parse(written)[0].start == 0
+}
+
+test "a time that repeats an older punch than the last is still out of order" {
+  expect parse("Long,start,31,32,33,finish\nAino,,2:10,5:00,2:10,9:45") fails BadLine {
+    line: 2,
+    problem: :out_of_order("33"),
+  }
+}
+
 test "a Finnish spreadsheet has semicolons, dots, padding and Latin-1" {
   all = parse(concat(["B;start;31;finish;;\r\n;;;;;\r\nM", [0xe4], "ki;10.00; 2.10 ;9.45;;\r\n"]))
   expect all.size == 1 and all[0].name == "Mäki" and all[0].punches == [0, 130, 585]
