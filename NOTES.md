@@ -8,9 +8,6 @@
 - **May a merged leg have a loss?** We say yes. Its one recorded time is compared with the sum of
   its legs' expected times, and the loss isn't divided among them.
 - **Who is a "member"?** We take it to be everyone in the file.
-- **Is a split of 0:00 a missing punch?** We take it as recorded. If a timing program writes 0:00,
-  or repeats a time, where a punch is missing, the next leg gets a false loss of about a leg's time.
-  Merging the two would cure that, but would drop a time that's in the file.
 - **Should a runner who skipped controls have a clean time?** We can't tell them from one whose punch
   failed, so they get one for the shorter route, and can head their course's table, marked "missing
   punch". They could be listed last, or get none if a merged split is far too quick.
@@ -39,12 +36,14 @@
 7. If I have a pace, and a split's legs have difficulties and enough finishers, I get an estimate for
    it. It's measured against my own pace times the sum of those difficulties.
 8. I'm charged nothing on another leg because my course is relatively quick on the run-in.
+9. A missing punch gives the same report, however it's written.
 
 ## Other rules
 - A runner needs three unmerged splits, on legs with enough finishers, to have a pace. With fewer,
   they get no estimate and don't count as evidence. So a leg can have enough finishers and still get
   no estimate, and then the sheet says "too few usable times".
-- A merged split, or a split of 0:00, is no evidence about difficulty or pace.
+- A merged split, or a run-in of 0:00, is no evidence about difficulty or pace.
+- A start of 0:00 is midnight.
 - A runner who did not finish gets a pace and losses up to their last punch, but no clean time.
 - A runner with a missing punch is treated as a finisher, and is marked in their course's table.
 - If no split of a run has an estimate, no clean time is shown.

@@ -41,7 +41,9 @@ course has a heading, with its name and control codes, and then a row for each r
   find who ran together.
 - The other times count from the runner's start, as `8:01` or `1:08:01`. `8.01` works too. In a
   spreadsheet, keep them as text, or it may turn `24:33` into `24:33:00`, which is over a day.
-- A blank or `-` is a missing punch. A runner with no finish time did not finish.
+- A blank, `-` or a time of zero is a missing punch. So is a control's time that equals the runner's
+  last punch before it, though a finish time that does stays as recorded. A runner with no finish
+  time did not finish.
 - If courses have different starts or finishes, name them apart, as in `start 2`.
 
 ## How it estimates
@@ -88,8 +90,9 @@ These hold whatever Python returns.
 - A finisher's clean time and losses add up to their recorded time, to the second.
 - Each split is the difference between two of the runner's own punches, with none between them, and
   the splits cover the run up to its last punch. So a missing punch merges legs and invents nothing.
-- Each punch is read from the cell under its control, and is missing just when that cell is blank or
-  dashes. Cutting the file into cells, and reading the time in a cell, are only tested.
+- Each punch is read from the cell under its control, and is missing just when that cell is blank,
+  dashes or zero, or at a control repeats the last punch. Cutting the file into cells, and reading the
+  time in a cell, are only tested.
 
 **Estimates**
 - Python is given each runner's real times for single legs: all but those of 0:00, and no others.

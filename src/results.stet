@@ -125,17 +125,20 @@ fn parse_heading(cells: [Text]) -> Course {
   Course { name: cells[0], controls }
 }
 
-// The cell has nothing new to say: no time, a time of zero, or at a control, the last punch's
-// again.
-spec fn shows_no_punch(cell: Str, position: Size, punches: [Seconds?], finish: Int) -> Bool {
+// The last time other than zero that the row has before this position, or else the start's.
+spec fn time_before(cells: [Text], position: Int) -> Seconds {
+  if position <= 1 or position >= cells.size { return 0 }
+  cell = cells[position]
+  if not is_missing(cell) and times.parse_elapsed(cell) is some(time) and time > 0 { return time }
+  time_before(cells, position - 1)
+}
+
+// The cell for this position has no time, a time of zero, or at a control, the one before it again.
+spec fn shows_no_punch(cells: [Text], position: Size, finish: Int) -> Bool {
+  cell = cells.get(1 + position) else return false
   if is_missing(cell) { return true }
   time = times.parse_elapsed(cell) else return false
-  time == 0
-    or (position != finish and any last in 0..position {
-      punches.get(last) is some(some(before))
-        and before == time
-        and every between in last + 1..position { punches.get(between) is some(none) }
-    })
+  time == 0 or (position != finish and time == time_before(cells, position))
 }
 
 fn parse_run(cells: [Text], course: Frozen<Course>) -> Run {
@@ -146,7 +149,7 @@ fn parse_run(cells: [Text], course: Frozen<Course>) -> Run {
       and result.course == course
       and every position in 1..course.controls.size {
         cell = cells[1 + position]
-        is_unpunched = shows_no_punch(cell, position, result.punches, course.controls.size - 1)
+        is_unpunched = shows_no_punch(cells, position, course.controls.size - 1)
         match result.punches[position] {
           some(time) => not is_unpunched and times.parse_elapsed(cell) == time
           none => is_unpunched
@@ -162,9 +165,28 @@ fn parse_run(cells: [Text], course: Frozen<Course>) -> Run {
 
   if cells[0].is_empty() { fail Problem.no_name }
   start = parse_start(cells[1])
-  var punches: List<Seconds?> = [0]
+  var punches: List<Seconds?> = [0], last_time: Seconds = 0
   for position in 1..course.controls.size {
-    punches.push(parse_punch(cells[1 + position], course.controls[position]))
+    invariant punches.size == position and last_time == time_before(cells, position)
+    invariant every done in 1..position {
+      punches[done]
+        == if shows_no_punch(cells, done, course.controls.size - 1) {
+          none
+        } else {
+          times.parse_elapsed(cells[1 + done])
+        }
+    }
+
+    written = parse_punch(cells[1 + position], course.controls[position])
+
+    // Some timing programs write zero for a missing punch, or repeat the time before it.
+    is_finish = position == course.controls.size - 1
+    if written is some(time) and time != 0 and (time != last_time or is_finish) {
+      punches.push(time)
+      last_time = time
+    } else {
+      punches.push(none)
+    }
   }
 
   Run(cells[0], course, start, punches) catch e {

@@ -94,9 +94,10 @@ test "a written race reads back the same, with any separator" (rows: List<Row>) 
   for row in rows {
     var cells: List<Text> = ["Aino Mäki", row.start.map(start => clock(start)) else ""]
     var punches: List<Seconds?> = [0], elapsed = 0
-    for leg in row.legs {
+    for index, leg in row.legs {
       elapsed += leg else 0
-      punches.push(if leg is none { none } else { elapsed })
+      is_unpunched = leg is none or elapsed == 0 or (leg == 0 and index < 2)
+      punches.push(if is_unpunched { none } else { elapsed })
       cells.push(if leg is none { "" } else { clock(elapsed) })
     }
 
@@ -142,7 +143,8 @@ test "any names and course lengths read back, with any separator" {
   var file = "{separator.repeat(each(0, 3))}\n"
   for controls in lengths {
     file.add(csv_row(course, "start {"31 ".repeat(controls)}finish", separator))
-    file.add(csv_row(runner, "10.00 {"2.10 ".repeat(controls)}9.45", separator))
+    punches = List.filled_by(controls, minutes => "{minutes}.10 ").join("")
+    file.add(csv_row(runner, "10.00 {punches}9.45", separator))
   }
 
   all = parse(file)
