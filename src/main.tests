@@ -341,3 +341,80 @@ test "a repeated time is a missing punch, except at the finish" with scenarios {
       """
   })
 }
+
+test "a finisher who skipped controls has no clean time, and follows the others" with scenarios {
+  with_tool(() => {
+    input = "{trio}\nY,,3:20,8:20,12:20,-,-\nX,,3:20,8:20,12:20,-,14:59\n"
+    expect run_command("--min-finishers 3", input: input).stdout.trim_end() == """
+      Course A  Recorded  Lost  Clean
+      A1           13:04  0:00  13:04
+      A2           16:20  0:00  16:20
+      A3           20:25  0:00  20:25
+      X            14:59               skipped controls
+      Y                -               did not finish
+
+      A1 (A)
+      Recorded 13:04 = clean run 13:04 + lost 0:00
+      Pace: 20% less time per leg than a typical finisher
+      Leg  Controls    Time  Expected  Lost
+        1  start-31    2:40      2:40
+        2  31-32       4:00      4:00
+        3  32-33       3:12      3:12
+        4  33-100      2:40      2:40
+        5  100-finish  0:32      0:32
+
+      A2 (A)
+      Recorded 16:20 = clean run 16:20 + lost 0:00
+      Pace: the same as a typical finisher's
+      Leg  Controls    Time  Expected  Lost
+        1  start-31    3:20      3:20
+        2  31-32       5:00      5:00
+        3  32-33       4:00      4:00
+        4  33-100      3:20      3:20
+        5  100-finish  0:40      0:40
+
+      A3 (A)
+      Recorded 20:25 = clean run 20:25 + lost 0:00
+      Pace: 25% more time per leg than a typical finisher
+      Leg  Controls    Time  Expected  Lost
+        1  start-31    4:10      4:10
+        2  31-32       6:15      6:15
+        3  32-33       5:00      5:00
+        4  33-100      4:10      4:10
+        5  100-finish  0:50      0:50
+
+      Y (A)
+      Did not finish
+      Pace: the same as a typical finisher's
+      Leg  Controls  Time  Expected  Lost
+        1  start-31  3:20      3:20
+        2  31-32     5:00      5:00
+        3  32-33     4:00      4:00
+
+      X (A)
+      Recorded 14:59, with no clean time: skipped controls
+      Pace: the same as a typical finisher's
+      Leg  Controls   Time  Expected  Lost
+        1  start-31   3:20      3:20
+        2  31-32      5:00      5:00
+        3  32-33      4:00      4:00
+      4-5  33-finish  2:39      4:00        no punch at 100
+      """
+  })
+}
+
+test "a merged split of exactly two thirds of its expected time isn't skipping" with scenarios {
+  with_tool(() => {
+    rows = ["X,,3:20,8:20,12:20,-,15:00", "Vacant,,-,-,-,-,-", "Vacant,,-,-,-,-,-"]
+    expect sheets_of_x(rows) == """
+      X (A)
+      Recorded 15:00 = clean run 15:00 + lost 0:00
+      Pace: the same as a typical finisher's
+      Leg  Controls   Time  Expected  Lost
+        1  start-31   3:20      3:20
+        2  31-32      5:00      5:00
+        3  32-33      4:00      4:00
+      4-5  33-finish  2:40      4:00        no punch at 100
+      """
+  })
+}
