@@ -62,11 +62,21 @@ pub type Estimate {
   claim @splits.map(judged => judged.split) == @run.splits
   claim @lost == @splits.sum(judged => judged.lost())
 
-  // **Every second is accounted for.**
+  // **Every second is accounted for, and a course that was cut short has no clean time.**
   claim match @run.punches[@run.punches.size - 1] {
-    some(recorded) => @clean_time is some(clean) and clean + @lost == recorded
-    none => @clean_time is none
+    some(recorded) if not has_shortcut(@splits) =>
+      @clean_time is some(clean) and clean + @lost == recorded
+    else => @clean_time is none
   }
+
+// A split of several legs took less than two thirds of its expected time.
+spec fn has_shortcut(splits: [JudgedSplit]) -> Bool {
+  any judged in splits {
+    judged.split.to - judged.split.from >= 2
+      and judged.verdict is :expected(seconds)
+      and 3 * judged.split.seconds < 2 * seconds
+  }
+}
 
 // Every split that has an expected time is made of legs that had enough finishers.
 spec fn has_evidence(estimate: Estimate, race: [Run], min_finishers: Int) -> Bool {
