@@ -8,9 +8,6 @@
 - **May a merged leg have a loss?** We say yes. Its one recorded time is compared with the sum of
   its legs' expected times, and the loss isn't divided among them.
 - **Who is a "member"?** We take it to be everyone in the file.
-- **Should a runner who skipped controls have a clean time?** We can't tell them from one whose punch
-  failed, so they get one for the shorter route, and can head their course's table, marked "missing
-  punch". They could be listed last, or get none if a merged split is far too quick.
 - **Should a repeated row be refused?** We count it as another runner. Three runners pasted in twice
   pass for six finishers, and each has their own copy as company. Refusing would also turn away
   namesakes with identical times.
@@ -23,7 +20,8 @@
   has no dates, so punches that are a whole day apart count as together.
 
 ## Rules that must always hold
-1. My clean time and my losses add up to my recorded time, to the second.
+1. Any clean time that I'm shown adds up with my losses to my recorded time, to the second. I'm shown
+   none if I skipped controls, by README.md's rule.
 2. If I miss a punch, the legs on either side become one. I'm never shown a split that wasn't
    recorded.
 3. I get no mistake estimate for a leg that too few finishers ran.
@@ -45,7 +43,8 @@
 - A merged split, or a run-in of 0:00, is no evidence about difficulty or pace.
 - A start of 0:00 is midnight.
 - A runner who did not finish gets a pace and losses up to their last punch, but no clean time.
-- A runner with a missing punch is treated as a finisher, and is marked in their course's table.
+- A runner with a missing punch is treated as a finisher, and is marked in their course's table. One
+  who skipped controls is still a finisher of the legs that they punched.
 - If no split of a run has an estimate, no clean time is shown.
 - A leg has a direction, and a runner who runs it twice is one finisher of it.
 - "A typical finisher" is the geometric mean over all the courses that shared legs join together.

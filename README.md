@@ -58,6 +58,10 @@ through further courses, those legs decide how their paces compare. The run-in j
 - A split is a **mistake** if it's at least 15 seconds and 15% over its expected time. All of that
   excess is lost. Every other split counts toward the clean time just as it was run.
 - A leg needs **5 finishers** for an estimate, or the number given by `--min-finishers`.
+- A finisher **skipped controls** if a merged split took less than two thirds of its expected time, as
+  printed. They get no clean time, and follow the other finishers in their course's table. A small
+  shortcut can't be told from a failed punch, so it's only marked "missing punch". Nor does a split
+  with no estimate ever count as skipping.
 - Runners were **together** if they punched three controls in a row within 15 seconds of each other.
 
 Times can't show everything. A runner who goes wrong on about half of their legs looks slow, and a
@@ -87,7 +91,8 @@ found with 5 runners on a course, and 89% with 10. With a handful of runners, ta
 These hold whatever Python returns.
 
 **Times**
-- A finisher's clean time and losses add up to their recorded time, to the second.
+- A finisher's clean time and losses add up to their recorded time, to the second. They have no
+  clean time just when they skipped controls by the two-thirds rule.
 - Each split is the difference between two of the runner's own punches, with none between them, and
   the splits cover the run up to its last punch. So a missing punch merges legs and invents nothing.
 - Each punch is read from the cell under its control, and is missing just when that cell is blank,

@@ -52,12 +52,17 @@ pub fn JudgedSplit.lost(self) -> Seconds {
   if @verdict is :expected(expected) { loss(@split.seconds, expected) } else { 0 }
 }
 
+// A runner whose punch failed still went to the control, so their merged split can't be this quick.
+fn JudgedSplit.skips_controls(self) -> Bool {
+  @split.is_merged() and @verdict is :expected(expected) and @split.seconds * 3 < expected * 2
+}
+
 pub type Estimate {
   pub readonly run: Run,
   pub readonly pace: Positive?,
   pub readonly splits: List<JudgedSplit>,
   pub readonly lost: Seconds,
-  pub readonly clean_time: Seconds?,  // none if the runner didn't finish
+  pub readonly clean_time: Seconds?,  // none if the runner didn't finish, or skipped controls
 }
   claim @splits.map(judged => judged.split) == @run.splits
   claim @lost == @splits.sum(judged => judged.lost())
@@ -68,6 +73,12 @@ pub type Estimate {
       @clean_time is some(clean) and clean + @lost == recorded
     else => @clean_time is none
   }
+
+pub fn Estimate.has_skipped_controls(self) -> Bool {
+  claim result == (@run.is_finished() and has_shortcut(@splits))
+
+  @run.is_finished() and @clean_time is none
+}
 
 // A split of several legs took less than two thirds of its expected time.
 spec fn has_shortcut(splits: [JudgedSplit]) -> Bool {
@@ -218,7 +229,13 @@ fn for_run(run: Run, pace: Positive?, evidence: Evidence) -> Estimate {
     splits.push(judged)
   }
 
-  clean_time: Seconds? = if run.recorded_time() is some(recorded) { recorded - lost } else { none }
+  has_skipped = splits.any(judged => judged.skips_controls())
+  clean_time: Seconds? = if run.recorded_time() is some(recorded) and not has_skipped {
+    recorded - lost
+  } else {
+    none
+  }
+
   Estimate { run, pace, splits, lost, clean_time }
 }
 

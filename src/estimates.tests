@@ -70,6 +70,22 @@ test "a runner who gave up has losses, but no clean time" {
   expect estimate.losses() == [0, 0, 0, 700] and estimate.clean_time is none
 }
 
+test "only a merged split with an estimate counts as skipping, however quick the others are" {
+  expect among_others(samples.run(codes, [100, 10, 300, 200, 100])).clean_time == 710
+  unjudged = samples.run("{codes} 99", [100, 200, 300, 5, 5, 100], missed: [4])
+  expect among_others(unjudged).clean_time == 710
+}
+
+test "a runner who skipped controls keeps their losses, and is a finisher of their other legs" {
+  skipper = samples.run(codes, [160, 200, 300, 50, 50], missed: [4])
+  all = for_race(
+    [skipper] + samples.field(codes, legs, [100; 3]) + samples.field("50 51 33 34", legs, [100; 4]),
+    4,
+  )
+  expect all[0].clean_time is none and all[0].losses() == [60, 0, 0, 0]
+  expect all[1].splits[0].verdict == :expected(100)
+}
+
 fn fit_with(pace: Positive) -> Fit {
   Fit { paces: [pace], difficulties: Map.of_pairs([(Leg { origin: "start", target: "31" }, 10.0)]) }
 }

@@ -9,7 +9,8 @@ import ./times
 // After a mass start, a runner can have hundreds of companions.
 const max_names = 4
 
-// Returns a table for each course, with its finishers in order of their recorded times.
+// Returns a table for each course, with its finishers in order of their recorded times. Those who
+// skipped controls follow the other finishers.
 pub fn overview(all: [Estimate]) -> Text {
   var tables = List<Text>()
   for name, on_course in all.group_by(estimate => estimate.run.course.name) {
@@ -21,16 +22,17 @@ pub fn overview(all: [Estimate]) -> Text {
   tables.join("\n")
 }
 
-fn finishing_order(estimate: Estimate) -> (Bool, Int) {
-  if estimate.run.recorded_time() is some(time) { (false, time) } else { (true, 0) }
+fn finishing_order(estimate: Estimate) -> (Bool, Bool, Int) {
+  time = estimate.run.recorded_time() else return (true, false, 0)
+  (false, estimate.has_skipped_controls(), time)
 }
 
 fn overview_row(estimate: Estimate) -> List<Text> {
   name = estimate.run.name
-  (some(recorded), some(clean)) = (estimate.run.recorded_time(), estimate.clean_time)
-    else return [name, "-", "", "", "did not finish"]
+  recorded = estimate.run.recorded_time() else return [name, "-", "", "", "did not finish"]
 
   var row: List<Text> = [name, times.format(recorded)]
+  clean = estimate.clean_time else return row + ["", "", "skipped controls"]
   unjudged = unjudged_count(estimate)
   if unjudged == estimate.splits.size { return row + ["?", "?"] }
 
@@ -60,10 +62,10 @@ pub fn runner_sheet(estimate: Estimate, stretches: [Stretch], race: [Run]) -> Te
 }
 
 fn total(estimate: Estimate) -> Text {
-  (some(recorded), some(clean)) =
-    (estimate.run.recorded_time(), estimate.clean_time) else return "Did not finish"
+  recorded = estimate.run.recorded_time() else return "Did not finish"
 
   sum = "Recorded {times.format(recorded)}"
+  clean = estimate.clean_time else return "{sum}, with no clean time: skipped controls"
   unjudged = unjudged_count(estimate)
   if unjudged == estimate.splits.size { return "{sum}, with no estimate for any split" }
 

@@ -27,6 +27,14 @@ def forked_course(stage):
     return ["start", *codes, "finish"]
 
 
+def punch_cells(punches):
+    """Writes a missing punch in one of three ways. The finish's position never gets a repeated time."""
+    last = 0
+    for position, punch in enumerate(punches):
+        yield clock(punch) if punch else ["0:00", "-", clock(last)][position % 3]
+        last = punch or last
+
+
 def make_race():
     """Returns the file's lines, and its runners. The first stage is a mass start at night."""
     lines, runners, difficulties = [], [], {}
@@ -39,21 +47,25 @@ def make_race():
                 elapsed += round(difficulty * pace * rng.lognormvariate(0, 0.05))
                 elapsed += rng.randrange(30, 300) if rng.random() < 0.15 else 0
                 punches.append(None if rng.random() < 0.01 else elapsed)
+            if team % 100 == 0:  # This runner goes straight from the 18th control to the finish.
+                punches[18:] = [None] * 6 + [max(filter(None, punches[:18])) + 200]
             name = f"Runner {team}/{stage}"
             runners.append(Runner(name, stage, course, start, punches))
             lines.append(",".join([f"Stage {stage}", *course]))
-            lines.append(",".join([name, clock(start % 86400), *(clock(p) if p else "-" for p in punches)]))
+            lines.append(",".join([name, clock(start % 86400), *punch_cells(punches)]))
             start += elapsed
     return lines, runners
 
 
 def check_sheet(sheet, punches):
-    """Returns the recorded, lost and clean times as they're printed, or a dash if there's no finish."""
+    """Returns the cells that the runner's row in the table should have, after their name."""
     # Every leg has hundreds of finishers, so every row has an expected time.
     rows = re.findall(r"^ *(?:\d+-)?(\d+)  \S+ +([\d:]+) +([\d:]+)(?: +([\d:]+))?", sheet, re.MULTILINE)
-    elapsed, shown = 0, {}
+    elapsed, shown, has_skipped = 0, {}, False
     for position, time, expected, loss in rows:
         elapsed += seconds_of(time)
+        is_merged = int(position) > max(shown, default=0) + 1
+        has_skipped |= is_merged and seconds_of(time) * 3 < seconds_of(expected) * 2
         shown[int(position)] = elapsed
         excess = seconds_of(time) - seconds_of(expected)
         is_mistake = excess >= 15 and excess * 100 >= seconds_of(expected) * 15
@@ -62,22 +74,26 @@ def check_sheet(sheet, punches):
 
     if punches[-1] is None:
         assert "Did not finish" in sheet, sheet
-        return ["-"]
+        return ["-", "did not finish"]
+    if has_skipped:
+        total = re.fullmatch(r"Recorded ([\d:]+), with no clean time: skipped controls", sheet.splitlines()[1])
+        assert seconds_of(total[1]) == punches[-1], sheet
+        return [total[1], "skipped controls"]
     totals = re.search(r"Recorded ([\d:]+) = clean run ([\d:]+) \+ lost ([\d:]+)", sheet)
     recorded, clean, lost = map(seconds_of, totals.groups())
     assert recorded == punches[-1] == clean + lost, sheet
     assert lost == sum(seconds_of(loss) for *_, loss in rows if loss), sheet
-    return list(totals.group(1, 3, 2))
+    return list(totals.group(1, 3, 2)) + (["missing punch"] if None in punches else [])
 
 
 def check_table(table, runners, totals_of):
     """A course's table has each of its runners, in finishing order, with the times from their sheet."""
-    expected = []
-    for runner in sorted(runners, key=lambda runner: runner.punches[-1] or float("inf")):
-        row = [runner.name, *totals_of[runner.name]]
-        if None in runner.punches:
-            row.append("missing punch" if runner.punches[-1] else "did not finish")
-        expected.append(row)
+
+    def order(runner):
+        return runner.punches[-1] is None, "skipped controls" in totals_of[runner.name], runner.punches[-1] or 0
+
+    expected = [[runner.name, *totals_of[runner.name]] for runner in sorted(runners, key=order)]
+    assert table.count("skipped controls") >= TEAMS // 100
     assert [re.split("  +", row) for row in table.splitlines()[1:]] == expected, table[:200]
 
 
