@@ -418,3 +418,13 @@ test "a merged split of exactly two thirds of its expected time isn't skipping" 
       """
   })
 }
+
+test "a row that's pasted in twice is refused, with both of its lines" with scenarios {
+  with_tool(() => {
+    input = "{trio}\nA,start,31,32,33,100,finish\na2,,3.20,8.20,12.20,15.40,0:16:20\n"
+    expect run_command("", input: input) == CommandResult {
+      exit_code: 1,
+      stderr: "minutes: line 6: this row repeats the one on line 3\n",
+    }
+  })
+}
