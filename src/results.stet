@@ -38,8 +38,24 @@ pub fn Problem.message(self) -> Text {
   }
 }
 
+// Nothing tells these two apart, and they have a punch, so they can't be two empty places.
+spec fn is_same_run(run: Run, other: Run) -> Bool {
+  unicode.name_key(run.name) == unicode.name_key(other.name)
+    and run.course == other.course
+    and run.start == other.start
+    and run.punches == other.punches
+    and any position in 1..run.punches.size { run.punches[position] is not none }
+}
+
 // Returns the runs in the file's order.
 pub fn parse(bytes: [u8]) -> List<Run> {
+  // **No run is counted twice.**
+  claim if succeeds {
+    every later in 0..result.size {
+      every earlier in 0..later { not is_same_run(result[earlier], result[later]) }
+    }
+  }
+
   text = decode(bytes)
   var reader = csv.reader(text, separator_of(text))
   var all = List<Run>(), course: Frozen<Course>? = none

@@ -85,6 +85,40 @@ test "a bad row is refused, with its line" {
   expect problem_with("\"Aino,10:00,2:10,9:45") is some(:not_csv(_))
 }
 
+// Each list has ways to write one run. No two lists have the same run.
+const spellings: List<List<Text>> = [
+  [
+    "A,start,3a,finish\nMäki,10:00,-,9:45",
+    "A,Start,3A,finish,\n MÄKI ,10.00.00,0:00,0.09.45,",
+    "A,start,3a,finish\nMa\u{308}ki,10:00,,9:45",
+  ],
+  ["A,start,3a,finish\nMaki,10:00,-,9:45"],
+  ["B,start,3a,finish\nMäki,10:00,-,9:45"],
+  ["A,start,3b,finish\nMäki,10:00,-,9:45"],
+  ["A,start,3a,finish\nMäki,0:00,-,9:45"],
+  ["A,start,3a,finish\nMäki,,-,9:45", "A,start,3a,finish\nMäki,-,-,9:45"],
+  ["A,start,3a,finish\nMäki,10:00,-,9:46"],
+  ["A,start,3a,finish\nMäki,10:00,2:10,9:45"],
+  ["A,start,3a,finish\nMäki,10:00,2:10,-", "A,start,3a,finish\nMäki,10:00,2:10,0:00"],
+]
+
+test "a row is refused just when it's an earlier run again, however that's written" {
+  (first, second) = (each(spellings), each(spellings))
+  file = "{each(first)}\nC,start,finish\nEero,,8:00\n\n{each(second)}"
+  refused_line = {
+    _ = parse(file)
+    0
+  } catch e {
+    e.line
+  }
+
+  expect refused_line == if first == second { 7 } else { 0 }
+}
+
+test "rows with no punches may repeat, even with a start" {
+  expect parse("A,start,31,finish" + "\nVacant,10:00,0:00,-".repeat(2)).size == 2
+}
+
 data Row { start: TimeOfDay?, legs: [u16?; 3] }
 
 test "a written race reads back the same, with any separator" (rows: List<Row>) {
