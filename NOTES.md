@@ -8,9 +8,6 @@
 - **May a merged leg have a loss?** We say yes. Its one recorded time is compared with the sum of
   its legs' expected times, and the loss isn't divided among them.
 - **Who is a "member"?** We take it to be everyone in the file.
-- **Should a repeated row be refused?** We count it as another runner. Three runners pasted in twice
-  pass for six finishers, and each has their own copy as company. Refusing would also turn away
-  namesakes with identical times.
 - **Should a pack count as one finisher?** We count each of its runners, so a mistake that most of a
   small field made together looks like a hard leg. Counting it once would leave fewer estimates.
 - **Are three splits enough for a pace?** We say yes. Someone who gives up after one clean leg and

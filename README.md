@@ -44,6 +44,8 @@ course has a heading, with its name and control codes, and then a row for each r
 - A blank, `-` or a time of zero is a missing punch. So is a control's time that equals the runner's
   last punch before it, though a finish time that does stays as recorded. A runner with no finish
   time did not finish.
+- A row is refused if it has a punch and repeats an earlier one: the same name (ignoring case), course
+  name, controls, start and times. Namesakes whose rows differ are fine.
 - If courses have different starts or finishes, name them apart, as in `start 2`.
 
 ## How it estimates
@@ -98,6 +100,7 @@ These hold whatever Python returns.
 - Each punch is read from the cell under its control, and is missing just when that cell is blank,
   dashes or zero, or at a control repeats the last punch. Cutting the file into cells, and reading the
   time in a cell, are only tested.
+- A file that's accepted has no repeated row with a punch. That other rows are accepted is only tested.
 
 **Estimates**
 - Python is given each runner's real times for single legs: all but those of 0:00, and no others.

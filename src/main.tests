@@ -101,8 +101,8 @@ test "a split with no estimate says why" with scenarios {
 // All five finished the last two legs, but the missing punch leaves too few legs for a pace.
 test "a leg with enough finishers isn't said to have too few" with scenarios {
   with_tool(() => {
-    input =
-      "A,start,31,32,33,finish\nAino,,-,4:00,6:00,8:00" + "\nEero,,2:00,4:00,6:00,8:00".repeat(4)
+    var input = "A,start,31,32,33,finish\nAino,,-,4:00,6:00,8:00"
+    for number in 1..=4 { input.add("\nEero {number},,2:00,4:00,6:00,8:00") }
     expect run_command("--runner Aino", input: input).stdout.lines()[3..] == [
       "1-2  start-32   4:00         ?     ?  no punch at 31; too few finishers",
       "  3  32-33      2:00         ?     ?  too few usable times",
@@ -159,7 +159,7 @@ test "a companion is named once, even if two of their laps match" with scenarios
 
 test "namesakes are two companions" with scenarios {
   with_tool(() => {
-    input = "A,start,31,finish\nAino,9:00,2:00,4:00" + "\nEero,9:00,2:00,4:00".repeat(2)
+    input = "A,start,31,finish\nAino,9:00,2:00,4:00\nEero,9:00,2:00,4:00\nEero,9:00,2:00,4:01"
     expect run_command("--runner Aino", input: input).stdout.ends_with("with Eero; Eero\n")
   })
 }

@@ -20,6 +20,7 @@ pub type Problem =
   | bad_start(cell: Text)
   | bad_time(control: Text, cell: Text)
   | out_of_order(control: Text)
+  | repeated(earlier_line: Size)
 
 pub fn Problem.message(self) -> Text {
   match self {
@@ -35,6 +36,7 @@ pub fn Problem.message(self) -> Text {
       "the time at {control}, \"{cell}\", isn't a time such as 12:34 or 1:02:03"
     :out_of_order(control) =>
       "the time at {control} is earlier than the one before it (times count from the start)"
+    :repeated(earlier_line) => "this row repeats the one on line {earlier_line}"
   }
 }
 
@@ -47,32 +49,58 @@ spec fn is_same_run(run: Run, other: Run) -> Bool {
     and any position in 1..run.punches.size { run.punches[position] is not none }
 }
 
+spec fn has_no_repeats(race: [Run]) -> Bool {
+  every later in 0..race.size {
+    every earlier in 0..later { not is_same_run(race[earlier], race[later]) }
+  }
+}
+
+// What tells one row from another.
+data RowKey { name: Text, course: Course, start: TimeOfDay?, punches: List<Seconds?> }
+
+// The runs that have been read so far, and the lines that they're on.
+type Rows { runs: List<Run> = [], lines: Map<RowKey, Size> = Map() }
+  claim every run in @runs {
+    unicode.name_key(run.name) returns _ and @lines.has(RowKey {
+      name: unicode.name_key(run.name),
+      course: run.course,
+      start: run.start,
+      punches: run.punches,
+    })
+  }
+
+  claim has_no_repeats(@runs)
+
+fn Rows.add(edit self, take run: Run, line: Size) {
+  name = unicode.name_key(run.name)
+  key = RowKey { name, course: run.course, start: run.start, punches: run.punches }
+  if run.last_punched > 0 and @lines.get(key) is some(earlier) { fail Problem.repeated(earlier) }
+  @lines[key] = line
+  @runs.push(run)
+}
+
 // Returns the runs in the file's order.
 pub fn parse(bytes: [u8]) -> List<Run> {
   // **No run is counted twice.**
-  claim if succeeds {
-    every later in 0..result.size {
-      every earlier in 0..later { not is_same_run(result[earlier], result[later]) }
-    }
-  }
+  claim if succeeds { has_no_repeats(result) }
 
   text = decode(bytes)
   var reader = csv.reader(text, separator_of(text))
-  var all = List<Run>(), course: Frozen<Course>? = none
+  var rows = Rows {}, course: Frozen<Course>? = none
 
   while next_row(edit reader) is some(cells) {
     {
       if is_heading(cells) {
         course = Frozen.of(parse_heading(cells))
       } else {
-        all.push(parse_run(cells, course else fail Problem.no_heading))
+        rows.add(parse_run(cells, course else fail Problem.no_heading), reader.line)
       }
     } catch problem {
       fail BadLine { line: reader.line, problem }
     }
   }
 
-  all
+  rows.runs
 }
 
 // Windows-1252 is Latin-1, but with these in place of the control characters from 0x80 to 0x9f.

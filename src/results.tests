@@ -125,8 +125,8 @@ test "a written race reads back the same, with any separator" (rows: List<Row>) 
   separator = each(",", ";", "\t")
   var file = ["Long", "start", "31", "32", "finish"].join(separator)
   var written = List<(TimeOfDay?, List<Seconds?>)>()
-  for row in rows {
-    var cells: List<Text> = ["Aino Mäki", row.start.map(start => clock(start)) else ""]
+  for number, row in rows {
+    var cells: List<Text> = ["Aino Mäki {number}", row.start.map(start => clock(start)) else ""]
     var punches: List<Seconds?> = [0], elapsed = 0
     for index, leg in row.legs {
       elapsed += leg else 0
@@ -175,10 +175,10 @@ test "any names and course lengths read back, with any separator" {
   runner = each(odd_names)
   lengths = [each(0, 4), each(0, 4)]
   var file = "{separator.repeat(each(0, 3))}\n"
-  for controls in lengths {
+  for hour, controls in lengths {
     file.add(csv_row(course, "start {"31 ".repeat(controls)}finish", separator))
     punches = List.filled_by(controls, minutes => "{minutes}.10 ").join("")
-    file.add(csv_row(runner, "10.00 {punches}9.45", separator))
+    file.add(csv_row(runner, "{hour}.00 {punches}9.45", separator))
   }
 
   all = parse(file)
