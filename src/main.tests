@@ -428,3 +428,13 @@ test "a row that's pasted in twice is refused, with both of its lines" with scen
     }
   })
 }
+
+test "a time that a spreadsheet turned into 24:33:00 is refused" with scenarios {
+  with_tool(() => {
+    expect run_command("", input: "{trio}\nX,,5:00,12:30,18:30,23:30,24:33:00\n") == CommandResult {
+      exit_code: 1,
+      stderr: "minutes: line 5: the time at finish, \"24:33:00\", is 24 hours or more"
+        + " (a spreadsheet may have changed it)\n",
+    }
+  })
+}
