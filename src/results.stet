@@ -201,6 +201,11 @@ fn parse_run(cells: [Text], course: Frozen<Course>) -> Run {
       }
   }
 
+  // **No run takes 24 hours.**
+  claim if succeeds {
+    every punch in result.punches { (punch else 0) < 24 * 3600 }
+  }
+
   // A row that's a cell short would put every later time on the wrong control.
   width = 1 + course.controls.size
   if cells.size < width or cells[width..].any(cell => not cell.is_empty()) {

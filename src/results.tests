@@ -85,6 +85,17 @@ test "a bad row is refused, with its line" {
   expect problem_with("\"Aino,10:00,2:10,9:45") is some(:not_csv(_))
 }
 
+test "a time of 24 hours or more is refused as that, in any form and any column" {
+  time =
+    each("24:00:00", "24.00.00", "1440:00", "99:59:59", "4000000000:00:00", "{"9".repeat(30)}:00")
+  problem = problem_with(each("Aino,,2:10,{time}", "Aino,,{time},-", "Aino,,{time},25:00"))
+  expect problem is some(found) and found.message().contains("24 hours")
+}
+
+test "a second under 24 hours is accepted" {
+  expect parse("A,start,finish\nAino,,{each("23:59:59", "1439:59")}")[0].punches == [0, 86_399]
+}
+
 // Each list has ways to write one run. No two lists have the same run.
 const spellings: List<List<Text>> = [
   [
