@@ -12,9 +12,6 @@
   small field made together looks like a hard leg. Counting it once would leave fewer estimates.
 - **Are three splits enough for a pace?** We say yes. Someone who gives up after one clean leg and
   two bad ones is then called slow, and loses nothing. Asking for more would give them no estimate.
-- **Should a time of 24 hours or more be refused?** We accept it, as a rogaine can last that long.
-  But if a spreadsheet turns `24:33` into `24:33:00`, the report has losses of many hours. And company
-  has no dates, so punches that are a whole day apart count as together.
 
 ## Rules that must always hold
 1. Any clean time that I'm shown adds up with my losses to my recorded time, to the second. I'm shown
@@ -51,6 +48,7 @@
   then. If they disagree by 15% or more about how the courses compare, the run-in breaks the tie. If
   they leave one course 15% or more slow on the run-in, it's judged by that course's standard.
 - The start and the finish count as controls for company. A missing punch ends a stretch.
+- Company has no dates, so punches that are a whole day apart count as together.
 - If a loop takes 30 seconds or less, a runner can match two of a companion's laps. Those are separate
   stretches, which may overlap, but a line names that companion once.
 - A line about company names at most four runners, and counts the rest.
@@ -58,5 +56,5 @@
 - Headings with the same name share a table, which suits a forked course. Codes ignore case.
 - `--min-finishers` is at least 3.
 - One bad row, such as a time that goes backward, refuses the whole file, with its line number.
-  Fractions of a second are refused, and so is a time over 4 billion seconds.
+  Fractions of a second are refused.
 - A file that isn't UTF-8 is read as Windows-1252.

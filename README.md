@@ -40,7 +40,8 @@ course has a heading, with its name and control codes, and then a row for each r
 - Under `start` is the time of day, as `18:02` or `18:02:30`. It may be blank, as it's only used to
   find who ran together.
 - The other times count from the runner's start, as `8:01` or `1:08:01`. `8.01` works too. In a
-  spreadsheet, keep them as text, or it may turn `24:33` into `24:33:00`, which is over a day.
+  spreadsheet, keep them as text, or it may turn `24:33` into `24:33:00`. A time of 24 hours or more
+  is refused.
 - A blank, `-` or a time of zero is a missing punch. So is a control's time that equals the runner's
   last punch before it, though a finish time that does stays as recorded. A runner with no finish
   time did not finish.
@@ -100,7 +101,8 @@ These hold whatever Python returns.
 - Each punch is read from the cell under its control, and is missing just when that cell is blank,
   dashes or zero, or at a control repeats the last punch. Cutting the file into cells, and reading the
   time in a cell, are only tested.
-- A file that's accepted has no repeated row with a punch. That other rows are accepted is only tested.
+- A file that's accepted has no time of 24 hours or more, and no repeated row with a punch. That other
+  rows are accepted is only tested.
 
 **Estimates**
 - Python is given each runner's real times for single legs: all but those of 0:00, and no others.

@@ -19,6 +19,7 @@ pub type Problem =
   | wrong_time_count(expected: Int)
   | bad_start(cell: Text)
   | bad_time(control: Text, cell: Text)
+  | too_long(control: Text, cell: Text)
   | out_of_order(control: Text)
   | repeated(earlier_line: Size)
 
@@ -34,6 +35,8 @@ pub fn Problem.message(self) -> Text {
     :bad_start(cell) => "the start, \"{cell}\", isn't a time of day such as 10:05 or 10:05:30"
     :bad_time(control, cell) =>
       "the time at {control}, \"{cell}\", isn't a time such as 12:34 or 1:02:03"
+    :too_long(control, cell) =>
+      "the time at {control}, \"{cell}\", is 24 hours or more (a spreadsheet may have changed it)"
     :out_of_order(control) =>
       "the time at {control} is earlier than the one before it (times count from the start)"
     :repeated(earlier_line) => "this row repeats the one on line {earlier_line}"
@@ -251,8 +254,9 @@ fn parse_start(cell: Str) -> TimeOfDay? {
 
 fn parse_punch(cell: Str, control: Str) -> Seconds? {
   if is_missing(cell) { return none }
-  time = times.parse_elapsed(cell) else fail Problem.bad_time(control, cell)
-  time
+  if times.parse_elapsed(cell) is some(time) and time < times.seconds_per_day { return time }
+  if times.looks_elapsed(cell) { fail Problem.too_long(control, cell) }
+  fail Problem.bad_time(control, cell)
 }
 
 // Timing programs write a missing punch as nothing, or as any number of dashes.

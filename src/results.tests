@@ -146,8 +146,13 @@ test "a written race reads back the same, with any separator" (rows: List<Row>) 
       cells.push(if leg is none { "" } else { clock(elapsed) })
     }
 
-    file.add("\n{cells.join(separator)}")
-    written.push((row.start, punches))
+    line = "\n{cells.join(separator)}"
+    if elapsed >= 86_400 {
+      expect parse(file + line) fails BadLine { problem: :too_long(_, _), .. }
+    } else {
+      file.add(line)
+      written.push((row.start, punches))
+    }
   }
 
   expect parse(file).map(run => (run.start, run.punches)) == written

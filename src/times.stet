@@ -17,6 +17,9 @@ pub fn parse_elapsed(text: Str) -> Seconds? {
   }
 }
 
+// The text has one of those two forms, though its time may be too long to read.
+pub fn looks_elapsed(text: Str) -> Bool { digit_fields(text) is some(all) and 2 <= all.size <= 3 }
+
 // Reads "H:MM" or "H:MM:SS" on a 24-hour clock.
 pub fn parse_time_of_day(text: Str) -> TimeOfDay? {
   match try fields(text) {
@@ -26,18 +29,23 @@ pub fn parse_time_of_day(text: Str) -> TimeOfDay? {
   }
 }
 
-// Returns the numbers between the colons, or between the dots that Finnish results use. A mix is
-// refused, since "2:10.25" has a fraction of a second and isn't two hours.
 fn fields(text: Str) -> List<Seconds>? {
-  separator: u8 = if text.has(':') { ':' } else { '.' }
   var numbers = List<Seconds>()
-  for field in text.split(separator) {
-    number = try Seconds.of(try field.parse_digits(10))
-    if not numbers.is_empty() and (field.size != 2 or number >= 60) { return none }
-    numbers.push(number)
+  for field in try digit_fields(text) { numbers.push(try Seconds.of(try field.parse_digits(10))) }
+  numbers
+}
+
+// Returns the digits between the colons, or between the dots that Finnish results use. A mix is
+// refused, since "2:10.25" has a fraction of a second and isn't two hours.
+fn digit_fields(text: Str) -> List<Str>? {
+  separator: u8 = if text.has(':') { ':' } else { '.' }
+  all = text.split(separator).list()
+  for index, field in all {
+    if field.is_empty() or not field.bytes.all(byte => byte.is_digit()) { return none }
+    if index > 0 and (field.size != 2 or field >= "60") { return none }
   }
 
-  numbers
+  all
 }
 
 pub fn format(time: Seconds) -> Text {
