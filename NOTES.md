@@ -1,18 +1,5 @@
 # Notes
 
-## Open questions about the spec
-- **Who is a leg's "finisher"?** It could be anyone who finished the leg, or only those who also
-  finished the race. We take the stricter reading: someone who finished the race, and punched both
-  ends of the leg. The spec gives no number for "too few", so it's fewer than 5 unless the user
-  chooses another.
-- **May a merged leg have a loss?** We say yes. Its one recorded time is compared with the sum of
-  its legs' expected times, and the loss isn't divided among them.
-- **Who is a "member"?** We take it to be everyone in the file.
-- **Should a pack count as one finisher?** We count each of its runners, so a mistake that most of a
-  small field made together looks like a hard leg. Counting it once would leave fewer estimates.
-- **Are three splits enough for a pace?** We say yes. Someone who gives up after one clean leg and
-  two bad ones is then called slow, and loses nothing. Asking for more would give them no estimate.
-
 ## Rules that must always hold
 1. Any clean time that I'm shown adds up with my losses to my recorded time, to the second. I'm shown
    none if I skipped controls, by README.md's rule.
@@ -31,8 +18,16 @@
 9. A missing punch gives the same report, however it's written.
 
 ## Other rules
-- A runner needs three unmerged splits, on legs with enough finishers, to have a pace. With fewer,
-  they get no estimate and don't count as evidence. So a leg can have enough finishers and still get
+- A leg's finisher is someone who finished the race, and punched both ends of the leg.
+- A merged split may have a loss. Its one recorded time is compared with the sum of its legs' expected
+  times, and the loss isn't divided among them.
+- Everyone in the file gets a sheet.
+- Each runner of a pack counts as a finisher, so a mistake that most of a small field made together
+  looks like a hard leg.
+- Three splits give a pace. So someone who gives up after one clean leg and two bad ones is called
+  slow, and loses nothing.
+- A pace's three splits have to be unmerged, and on legs with enough finishers. A runner with fewer
+  gets no estimate and doesn't count as evidence. So a leg can have enough finishers and still get
   no estimate, and then the sheet says "too few usable times".
 - A merged split, or a run-in of 0:00, is no evidence about difficulty or pace.
 - A start of 0:00 is midnight.
@@ -52,7 +47,7 @@
 - If a loop takes 30 seconds or less, a runner can match two of a companion's laps. Those are separate
   stretches, which may overlap, but a line names that companion once.
 - A line about company names at most four runners, and counts the rest.
-- Each row is a separate runner, even if a name repeats. `--runner` ignores case, and prints them all.
+- Namesakes whose rows differ are separate runners. `--runner` ignores case, and prints them all.
 - Headings with the same name share a table, which suits a forked course. Codes ignore case.
 - `--min-finishers` is at least 3.
 - One bad row, such as a time that goes backward, refuses the whole file, with its line number.

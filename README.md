@@ -18,11 +18,11 @@ The first run prints a table for each course, and a sheet for every runner. The 
     Pace: 14% less time per leg than a typical finisher
     Leg  Controls    Time  Expected  Lost
       1  start-31    2:58      2:57
-      2  31-32       5:03      4:59
+      2  31-32       5:03      5:00
       3  32-33       6:51      2:27  4:24
       4  33-34       5:55      6:04
       5  34-35       3:18      3:17
-      6  35-36       4:26      4:31
+      6  35-36       4:26      4:32
       7  36-100      1:58      1:57
       8  100-finish  0:29      0:29
 
@@ -94,8 +94,8 @@ found with 5 runners on a course, and 89% with 10. With a handful of runners, ta
 These hold whatever Python returns.
 
 **Times**
-- A finisher's clean time and losses add up to their recorded time, to the second. They have no
-  clean time just when they skipped controls by the two-thirds rule.
+- A finisher's clean time and losses add up to their recorded time, to the second. A clean time is
+  worked out for just those finishers who skipped no controls, by the two-thirds rule.
 - Each split is the difference between two of the runner's own punches, with none between them, and
   the splits cover the run up to its last punch. So a missing punch merges legs and invents nothing.
 - Each punch is read from the cell under its control, and is missing just when that cell is blank,
@@ -132,9 +132,10 @@ call. An answer that can't be used gives no report, and exit code 1.
 - The fit: that a leg with enough evidence gets a difficulty and a runner with enough splits gets a
   pace, that the paces come back in the runners' order, and that neither slowness nor a leg shared
   with a faster course is taken for a mistake, even when punches are missing. Among runners at even
-  paces, a lone mistake moves nobody's expected times, even on forked courses. How quick a course is
-  on the run-in moves no other leg's expected time, but for a tie that NOTES.md describes.
+  paces, a lone mistake moves nobody's expected times, even on forked courses. If its runner is one of
+  just one or two who join two courses, it may move some, but nobody else is charged. How quick a
+  course is on the run-in moves no other leg's expected time, but for a tie that NOTES.md describes.
 - Accuracy. A test fails if any figure in the table above gets much worse.
 - The rest of reading the file, the exit codes and printing the report. For a relay of 14,000
   runners, a script checks every sheet's splits, losses and totals, every course's table, and the
-  company on 50 of the sheets. The program gets through that relay in under 10 seconds.
+  company on 50 of the sheets. The program gets through that relay in 10 to 15 seconds.
