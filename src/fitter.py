@@ -78,14 +78,7 @@ def fit(runners: list[Runner], min_finishers: int, min_legs: int) -> Fit:
         pace_of(evidence.get(runner, entry), difficulties, clean_mean) if len(entry.timings) >= min_legs else None
         for runner, entry in enumerate(measured)
     ]
-
-    # The scale between two groups may rest on one runner's mistake. That would make everyone in one
-    # of them look slow on the run-in, so it's then judged by that group's standard.
-    for group in groups:
-        for leg, times in run_in_times(evidence, {runner: paces[runner] for runner in group.paces}).items():
-            if len(times) >= QUORUM and clean_mean(times) > difficulties[leg] * CLEAN_FACTOR:
-                difficulties[leg] = clean_mean(times)
-
+    excuse_slow_groups(groups, evidence, paces, difficulties)
     return Fit(paces, {Leg(*leg): difficulty for leg, difficulty in difficulties.items() if not is_course_copy(leg)})
 
 
@@ -223,6 +216,18 @@ def join(field, group, scale):
         field.paces.setdefault(runner, []).extend(pace / scale for pace in own)
     for leg, difficulty in group.run_ins.items():
         field.run_ins.setdefault(leg, difficulty * scale)
+
+
+def excuse_slow_groups(groups, entries, paces, difficulties):
+    """Raises a run-in's difficulty wherever a whole group would lose time on it.
+
+    The scale between two groups may rest on one runner's mistake, which would make everyone in one
+    of them look slow on the run-in.
+    """
+    for group in groups:
+        for leg, times in run_in_times(entries, {runner: paces[runner] for runner in group.paces}).items():
+            if len(times) >= QUORUM and clean_mean(times) > difficulties[leg] * CLEAN_FACTOR:
+                difficulties[leg] = clean_mean(times)
 
 
 def fit_field(entries, guess):
