@@ -1,5 +1,9 @@
 # Notes
 
+## Open questions
+- Is an empty `<Time/>` in an export "no Time", or one that can't be read? It's taken as no Time, like a
+  CSV's blank cell. An empty StartTime or Leg, or an Organisation with no name, counts as absent too.
+
 ## Rules that must always hold
 1. Any clean time that I'm shown adds up with my losses to my recorded time, to the second. I'm shown
    none if I skipped controls, by README.md's rule.
@@ -16,12 +20,15 @@
    it. It's measured against my own pace times the sum of those difficulties.
 8. I'm charged nothing on another leg because my course is relatively quick on the run-in.
 9. A missing punch gives the same report, however it's written.
+10. An export with no bad times or disqualifications gives the same report as that race in a CSV.
+11. Every split that I'm shown is between two of my own recorded times, and neither was set aside.
+12. My sheet is the same with or without `--club`.
 
 ## Other rules
 - A leg's finisher is someone who finished the race, and punched both ends of the leg.
 - A merged split may have a loss. Its one recorded time is compared with the sum of its legs' expected
   times, and the loss isn't divided among them.
-- Everyone in the file gets a sheet.
+- Everyone in the file gets a sheet, but for those whom an export's rules leave out.
 - Each runner of a pack counts as a finisher, so a mistake that most of a small field made together
   looks like a hard leg.
 - Three splits give a pace. So someone who gives up after one clean leg and two bad ones is called
@@ -50,6 +57,18 @@
 - Namesakes whose rows differ are separate runners. `--runner` ignores case, and prints them all.
 - Headings with the same name share a table, which suits a forked course. Codes ignore case.
 - `--min-finishers` is at least 3.
-- One bad row, such as a time that goes backward, refuses the whole file, with its line number.
-  Fractions of a second are refused.
-- A file that isn't UTF-8 is read as Windows-1252.
+- In a CSV, one bad row, such as a time that goes backward, refuses the whole file, with its line
+  number. Fractions of a second are refused there.
+- A file that isn't UTF-8 is read as Windows-1252, whatever encoding an export declares.
+- What an export's rules ignore isn't checked: a runner who's left out, an `Additional` SplitTime, and
+  the Time of a `Missing` one or of a `DidNotFinish`. A blank class name is refused even with no runners.
+- An export's Time is a decimal number, which may have an exponent. -0.5 is zero, so it's a missing
+  punch. A StartTime needs a date, and a time with seconds before 24:00:00. Its zone is ignored.
+- A time that repeats a bad one is an ordinary missing punch, so only the first is reported. A runner
+  with no finish has no time set aside for being later than it.
+- An export's runners are compared for repeats after their bad times are set aside. Their clubs and
+  statuses don't tell them apart.
+- Only the table says that a finisher was disqualified. One with no finish just "did not finish".
+- A relay runner with no club of their own is in each of their team's clubs.
+- With `--club`, the tables keep the order that they have in the full report. With `--runner` too,
+  there are no tables.
