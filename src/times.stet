@@ -5,6 +5,9 @@ pub const seconds_per_day = 24 * 60 * 60
 // A length of time. The limit is over a century, and is only there so that sums can't overflow.
 pub type Seconds = Int where 0 <= it <= 4_000_000_000
 
+// Seconds since a runner's start. No run takes 24 hours.
+pub type Elapsed = Int where 0 <= it < seconds_per_day
+
 // Seconds since midnight.
 pub type TimeOfDay = Int where 0 <= it < seconds_per_day
 
