@@ -11,7 +11,7 @@ import ./report
 import ./results
 import ./runs { Run }
 
-// Estimates the time that each orienteer lost to mistakes, from a CSV of punch times.
+// Estimates the time that each orienteer lost to mistakes, from a CSV or an IOF XML 3.0 export.
 data Options {
   file: cli.File?,                  // the results, or standard input if it's left out
   runner: Text?,                    // print only this runner's sheet

@@ -1,10 +1,11 @@
-// Reads a results file. It's a CSV in which each course has a heading, and then a row for each of
-// its runners:
+// Reads a results file. Unless it's an export, it's a CSV in which each course has a heading, and
+// then a row for each of its runners:
 //
 //     Long,start,31,32,finish
 //     Aino Virtanen,10:00,2:10,-,9:45
 import csv
 import unicode
+import ./exports
 import ./runs { Course, Run }
 import ./times { Seconds, TimeOfDay }
 
@@ -22,6 +23,8 @@ pub type Problem =
   | too_long(control: Text, cell: Text)
   | out_of_order(control: Text)
   | repeated(earlier_line: Size)
+  | repeated_runner(earlier_line: Size)
+  | bad_export(exports.Problem)
 
 pub fn Problem.message(self) -> Text {
   match self {
@@ -40,6 +43,8 @@ pub fn Problem.message(self) -> Text {
     :out_of_order(control) =>
       "the time at {control} is earlier than the one before it (times count from the start)"
     :repeated(earlier_line) => "this row repeats the one on line {earlier_line}"
+    :repeated_runner(earlier_line) => "this runner repeats the one on line {earlier_line}"
+    :bad_export(problem) => problem.message()
   }
 }
 
@@ -74,12 +79,14 @@ type Rows { runs: List<Run> = [], lines: Map<RowKey, Size> = Map() }
 
   claim has_no_repeats(@runs)
 
-fn Rows.add(edit self, take run: Run, line: Size) {
+// If the run is a repeat, this leaves it out and returns the earlier one's line.
+fn Rows.add(edit self, take run: Run, line: Size) -> Size? {
   name = unicode.name_key(run.name)
   key = RowKey { name, course: run.course, start: run.start, punches: run.punches }
-  if run.last_punched > 0 and @lines.get(key) is some(earlier) { fail Problem.repeated(earlier) }
+  if run.last_punched > 0 and @lines.get(key) is some(earlier) { return earlier }
   @lines[key] = line
   @runs.push(run)
+  none
 }
 
 // Returns the runs in the file's order.
@@ -87,7 +94,32 @@ pub fn parse(bytes: [u8]) -> List<Run> {
   // **No run is counted twice.**
   claim if succeeds { has_no_repeats(result) }
 
-  text = decode(bytes)
+  unmarked = bytes.strip_prefix("\u{feff}") else bytes
+  rows = if is_export(unmarked) { parse_export(decode(unmarked)) } else { parse_csv(decode(bytes)) }
+  rows.runs
+}
+
+fn is_export(bytes: [u8]) -> Bool {
+  opening = bytes.trim_start()
+  opening.starts_with("<?xml") or opening.starts_with("<ResultList")
+}
+
+fn parse_export(text: Str) -> Rows {
+  entries = exports.parse(text) catch e {
+    fail BadLine { line: e.line, problem: :bad_export(e.problem) }
+  }
+
+  var rows = Rows {}
+  for entry in take entries {
+    if rows.add(entry.run, entry.line) is some(earlier) {
+      fail BadLine { line: entry.line, problem: :repeated_runner(earlier) }
+    }
+  }
+
+  rows
+}
+
+fn parse_csv(text: Str) -> Rows {
   var reader = csv.reader(text, separator_of(text))
   var rows = Rows {}, course: Frozen<Course>? = none
 
@@ -96,14 +128,15 @@ pub fn parse(bytes: [u8]) -> List<Run> {
       if is_heading(cells) {
         course = Frozen.of(parse_heading(cells))
       } else {
-        rows.add(parse_run(cells, course else fail Problem.no_heading), reader.line)
+        run = parse_run(cells, course else fail Problem.no_heading)
+        if rows.add(run, reader.line) is some(earlier) { fail Problem.repeated(earlier) }
       }
     } catch problem {
       fail BadLine { line: reader.line, problem }
     }
   }
 
-  rows.runs
+  rows
 }
 
 // Windows-1252 is Latin-1, but with these in place of the control characters from 0x80 to 0x9f.

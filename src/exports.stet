@@ -1,0 +1,172 @@
+// Reads a timing program's export, which is a ResultList in IOF XML 3.0.
+import time
+import unicode
+import ./bad_times
+import ./elements { Element }
+import ./runs { Course, Run }
+import ./times { Elapsed, Seconds, TimeOfDay }
+
+pub data Refusal { line: Size, problem: Problem }
+
+pub type Problem =
+  | not_xml(message: Text)
+  | has_doctype
+  | wrong_root
+  | blank_class
+  | blank_code
+  | several_results
+  | bad_start(text: Text)
+  | bad_time(text: Text)
+  | bad_finish(text: Text)
+
+pub fn Problem.message(self) -> Text {
+  match self {
+    :not_xml(message) => "the XML is malformed: {message}"
+    :has_doctype => "an export in IOF XML 3.0 has no DOCTYPE"
+    :wrong_root => "expected a ResultList in IOF XML 3.0"
+    :blank_class => "the class's name is blank"
+    :blank_code => "a control's code is blank"
+    :several_results => "this runner has several Results, so export one race at a time"
+    :bad_start(text) => "the StartTime, \"{text}\", isn't a time such as 2026-06-13T18:00:00"
+    :bad_time(text) => "the Time, \"{text}\", isn't a number of seconds"
+    :bad_finish(text) => "the finish's Time, \"{text}\", is negative, or 24 hours or more"
+  }
+}
+
+// A run, and the line where its runner's element begins.
+pub data Entry { run: Run, line: Size }
+
+// The deepest element that matters is ClassResult/PersonResult/Result/SplitTime/Time.
+const levels = 5
+
+const absent_statuses: List<Text> = ["DidNotStart", "DidNotEnter", "Cancelled", "Inactive"]
+
+// Returns the runs in the file's order.
+pub fn parse(text: Str) -> List<Entry> {
+  // A lone CR ends a line in XML, but an element's line only counts LFs.
+  with_lfs = text.replace("\r\n", "\n").replace("\r", "\n")
+  root = elements.parse(with_lfs, levels) catch e {
+    problem: Problem = if e.kind == :doctype { :has_doctype } else { :not_xml(e.kind.message) }
+    fail Refusal { line: e.line, problem }
+  }
+
+  if root.name != "ResultList" or root.attribute("iofVersion") != "3.0" {
+    fail Refusal { line: root.line, problem: :wrong_root }
+  }
+
+  var entries = List<Entry>()
+  for class_result in root.children {
+    if class_result.name == "ClassResult" { entries.append(class_entries(class_result)) }
+  }
+
+  entries
+}
+
+fn class_entries(class_result: Element) -> List<Entry> {
+  class = class_result.child("Class")
+    else fail Refusal { line: class_result.line, problem: :blank_class }
+  class_name = required_text(class, "Name", :blank_class)
+
+  var entries = List<Entry>()
+  for child in class_result.children {
+    if child.name == "PersonResult" and result_of(child) is some(outcome) {
+      entries.push(Entry { run: read_run(child, outcome, class_name), line: child.line })
+    }
+  }
+
+  entries
+}
+
+fn required_text(parent: Element, name: Str, if_blank: Problem) -> Text {
+  child = parent.child(name) else fail Refusal { line: parent.line, problem: if_blank }
+  if child.text.is_empty() { fail Refusal { line: child.line, problem: if_blank } }
+  child.text
+}
+
+// Returns the runner's Result, or none if they're to be left out.
+fn result_of(runner: Element) -> read Element? {
+  lines =
+    runner.children.filter_map(child => if child.name == "Result" { child.line } else { none })
+  if lines.get(1) is some(line) { fail Refusal { line, problem: :several_results } }
+
+  outcome = try runner.child("Result")
+  if absent_statuses.has(outcome.text_of("Status")) { none } else { outcome }
+}
+
+fn read_run(runner: Element, outcome: Element, course_name: Str) -> Run {
+  start = read_start(outcome)
+  finish = read_finish(outcome)
+
+  var controls: List<Text> = ["start"], written = List<Int?>()
+  for split in outcome.children {
+    status = split.attribute("status")
+    if split.name != "SplitTime" or status == "Additional" { continue }
+    controls.push(unicode.name_key(required_text(split, "ControlCode", :blank_code)))
+    written.push(if status == "Missing" { none } else { read_time(split) })
+  }
+
+  controls.push("finish")
+  var punches: List<Seconds?> = [0]
+  for punch in bad_times.trusted(real_punches(written), finish) { punches.push(punch) }
+  punches.push(finish)
+
+  course = Frozen.of(Course { name: course_name, controls })
+  Run(name_of(runner), course, start, punches) catch _ { panic("trusted times never go backward") }
+}
+
+// As in a CSV, a time of zero is a missing punch, and so is one that repeats the last punch.
+fn real_punches(written: [Int?]) -> List<Int?> {
+  var punches = List<Int?>(), last_time = 0
+  for each in written {
+    if each is some(seconds) and seconds != 0 and seconds != last_time {
+      punches.push(seconds)
+      last_time = seconds
+    } else {
+      punches.push(none)
+    }
+  }
+
+  punches
+}
+
+fn name_of(runner: Element) -> Text {
+  name = runner.child("Person")?.child("Name") else return "Unknown"
+  full = unicode.trim("{name.text_of("Given")} {name.text_of("Family")}")
+  if full.is_empty() { "Unknown" } else { full }
+}
+
+// Returns the child with this name, unless it's absent or blank.
+fn given(parent: Element, name: Str) -> read Element? {
+  child = try parent.child(name)
+  if child.text.is_empty() { none } else { child }
+}
+
+fn read_start(outcome: Element) -> TimeOfDay? {
+  start = try given(outcome, "StartTime")
+  clock = time_of_day(start.text)
+    else fail Refusal { line: start.line, problem: :bad_start(start.text) }
+  clock
+}
+
+// Returns the time of day as it's written in a timestamp, which needn't have a zone.
+fn time_of_day(stamp: Str) -> TimeOfDay? {
+  if time.parse(stamp) is none and time.parse("{stamp}Z") is none { return none }
+  times.parse_time_of_day(stamp["2026-06-13T".size.."2026-06-13T18:00:00".size])
+}
+
+fn read_finish(outcome: Element) -> Elapsed? {
+  if outcome.text_of("Status") == "DidNotFinish" { return none }
+  written = try given(outcome, "Time")
+  finish = Elapsed.of(whole_seconds(written))
+    else fail Refusal { line: written.line, problem: :bad_finish(written.text) }
+  if finish == 0 { none } else { finish }
+}
+
+fn read_time(split: Element) -> Int? { whole_seconds(try given(split, "Time")) }
+
+// The standard makes a Time a double. One that's too large for an Int is still just a bad time.
+fn whole_seconds(written: Element) -> Int {
+  seconds = written.text.to_float()
+    else fail Refusal { line: written.line, problem: :bad_time(written.text) }
+  seconds.to_int_clamped()
+}
