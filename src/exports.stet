@@ -36,8 +36,9 @@ pub fn Problem.message(self) -> Text {
 // A run, and the line where its runner's element begins.
 pub data Entry { run: Run, line: Size }
 
-// The deepest element that matters is ClassResult/PersonResult/Result/SplitTime/Time.
-const levels = 5
+// The deepest element that matters is
+// ClassResult/TeamResult/TeamMemberResult/Result/SplitTime/Time.
+const levels = 6
 
 const absent_statuses: List<Text> = ["DidNotStart", "DidNotEnter", "Cancelled", "Inactive"]
 
@@ -71,6 +72,21 @@ fn class_entries(class_result: Element) -> List<Entry> {
   for child in class_result.children {
     if child.name == "PersonResult" and result_of(child) is some(outcome) {
       entries.push(Entry { run: read_run(child, outcome, class_name), line: child.line })
+    } else if child.name == "TeamResult" {
+      entries.append(team_entries(child, class_name))
+    }
+  }
+
+  entries
+}
+
+fn team_entries(team: Element, class_name: Str) -> List<Entry> {
+  var entries = List<Entry>()
+  for member in team.children {
+    if member.name == "TeamMemberResult" and result_of(member) is some(outcome) {
+      leg = outcome.text_of("Leg")
+      course_name = if leg.is_empty() { "{class_name}" } else { "{class_name} leg {leg}" }
+      entries.push(Entry { run: read_run(member, outcome, course_name), line: member.line })
     }
   }
 

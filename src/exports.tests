@@ -1,6 +1,6 @@
 // These go through results.parse, which tells an export from a CSV and refuses repeats.
 import ./results { BadLine }
-import ./sample_exports { class, export, outcome, person, start_time }
+import ./sample_exports { class, export, outcome, person, start_time, team }
 
 // The runner is on line 5.
 fn solo(rest: Str) -> Text { export([class("H21", [person("Aino Aho", rest)])]) }
@@ -32,6 +32,63 @@ test "each runner has their class's name, and their own controls" {
     D21,start,finish
     Helmi Oja,,8:20
     """)
+}
+
+test "a relay runner's course is named for their leg, and their times are their own" {
+  overall = "<OverallResult><Time>1568</Time><Status>DidNotFinish</Status></OverallResult>"
+  all = results.parse(export([
+    class("Jukola", [
+      team([
+        person("Aino Aho", outcome("31=130", "585", extra: "<Leg>2</Leg>{overall}")),
+        person("Eero Mäki", outcome("31=-", "", "DidNotStart", "<Leg>3</Leg>")),
+        person("Helmi Oja", outcome("32=180", "420", extra: each("", "<Leg/>"))),
+      ]),
+      person("Onni Salo", outcome("", "500", extra: "<Leg>1</Leg>")),
+    ]),
+  ]))
+  expect all == results.parse("""
+    Jukola leg 2,start,31,finish
+    Aino Aho,,2:10,9:45
+    Jukola,start,32,finish
+    Helmi Oja,,3:00,7:00
+    Jukola,start,finish
+    Onni Salo,,8:20
+    """)
+}
+
+// Few codes and short legs give repeated controls, times of zero, repeated times and repeated
+// runners.
+type Few = Int where 0 <= it <= 2
+data Sketch { number: Few, leg: Few, start: TimeOfDay?, legs: List<(Few, Few?)>, run_in: Few? }
+
+// Returns the runner as a team in an export, and as a heading and a row in a CSV.
+fn Sketch.written(self) -> (Text, Text) {
+  var splits = "", codes = "", cells = "", elapsed = 0
+  for (code, seconds) in @legs {
+    elapsed += seconds else 0
+    splits.add(if seconds is none { "{code}A=- " } else { "{code}A={elapsed}.5 " })
+    codes.add("{code}A,")
+    cells.add(if seconds is none { "-," } else { "{times.format(elapsed)}," })
+  }
+
+  finish = @run_in.map(seconds => elapsed + seconds)
+  clock =
+    @start.map(start => "{start / 3600}:{times.format(3600 + start % 3600)[2..]}".pad_start(8, '0'))
+  extra = "<Leg>{@leg}</Leg>{clock.map(text => start_time(text)) else ""}"
+  ran = outcome(splits, finish.map(seconds => "{seconds}") else "", extra: extra)
+  row =
+    "Aino {@number},{clock else ""},{cells}{finish.map(seconds => times.format(seconds)) else ""}"
+  (team([person("Aino {@number}", ran)]), "A leg {@leg},start,{codes}finish\n{row}\n")
+}
+
+fn runs_in(file: Str) -> List<Run>? {
+  results.parse(file) catch _ { return none }
+}
+
+test "an export with no bad times reads just as that race's CSV does" (sketches: List<Sketch>) {
+  both = sketches.map(sketch => sketch.written())
+  expect runs_in(export([class("A", both.map(pair => pair.0))]))
+    == runs_in(both.map(pair => pair.1).join(""))
 }
 
 test "an export may follow a byte-order mark and white space, and is decoded as a CSV is" {

@@ -23,6 +23,12 @@ pub fn person(name: Str, rest: Str) -> Text {
     + "</Person>{rest}</PersonResult>\n"
 }
 
+// Makes a relay team of these persons. `rest` is the XML that follows the team's name.
+pub fn team(persons: [Text], rest: Str = "") -> Text {
+  members = persons.join("").replace("PersonResult", "TeamMemberResult")
+  "<TeamResult><Name>Team</Name>{rest}\n{members}</TeamResult>\n"
+}
+
 // `splits` is as in "31=200 32=- 33=740", with - for a Missing one. A blank finish has no Time.
 pub fn outcome(splits: Str, finish: Str, status: Str = "OK", extra: Str = "") -> Text {
   time = if finish.is_empty() { "" } else { "<Time>{finish}</Time>" }
