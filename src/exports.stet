@@ -3,7 +3,7 @@ import time
 import unicode
 import ./bad_times
 import ./elements { Element }
-import ./runs { Course, Run }
+import ./runs { Course, Details, Run }
 import ./times { Elapsed, Seconds, TimeOfDay }
 
 pub data Refusal { line: Size, problem: Problem }
@@ -122,12 +122,19 @@ fn read_run(runner: Element, outcome: Element, course_name: Str) -> Run {
   }
 
   controls.push("finish")
-  var punches: List<Seconds?> = [0]
-  for punch in bad_times.trusted(real_punches(written), finish) { punches.push(punch) }
+  punched = real_punches(written)
+  var punches: List<Seconds?> = [0], set_aside = List<Size>()
+  for index, punch in bad_times.trusted(punched, finish) {
+    if punch is none and punched[index] is not none { set_aside.push(punches.size) }
+    punches.push(punch)
+  }
+
   punches.push(finish)
 
   course = Frozen.of(Course { name: course_name, controls })
-  Run(name_of(runner), course, start, punches) catch _ { panic("trusted times never go backward") }
+  Run(name_of(runner), course, start, punches, Details { set_aside }) catch _ {
+    panic("trusted times never go backward")
+  }
 }
 
 // As in a CSV, a time of zero is a missing punch, and so is one that repeats the last punch.

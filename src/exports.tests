@@ -160,8 +160,16 @@ test "other statuses change nothing" {
 
 test "a bad time becomes a missing punch" {
   bad = each("-3400", "86400", "1e30", "981", "100")
-  expect run_of(outcome("31=200 32=500 33={bad} 34=940", "980")).punches
-    == [0, 200, 500, none, 940, 980]
+  run = run_of(outcome("31=200 32=500 33={bad} 34=940", "980"))
+  expect run.punches == [0, 200, 500, none, 940, 980] and run.details.set_aside == [3]
+}
+
+test "zero and repeated times are missing punches before any is set aside" {
+  run = run_of(outcome("31=200 32=0 33=200 34=4100 35=4100 36=940", "980"))
+  expect run.punches == [0, 200, none, none, none, none, 940, 980] and run.details.set_aside == [4]
+
+  // The second 200 doesn't repeat the last punch, so it's in dispute with the first.
+  expect run_of(outcome("31=200 32=4100 33=200 34=940", "980")).details.set_aside == [1, 2, 3]
 }
 
 test "a time that can't be read is refused, with its own line" {

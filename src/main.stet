@@ -54,6 +54,10 @@ fn run(options: Options) {
     fail Failure { exit_code: bad_results, message: "the times couldn't be fitted: {e.message}" }
   }
 
+  for runner in chosen {
+    for warning in report.bad_time_warnings(race[runner]) { io.print_error("minutes: {warning}") }
+  }
+
   visits = packs.Visits(race)
   io.with_stdout(print => {
     if options.runner is none { print(report.overview(all) + "\n") }

@@ -61,6 +61,15 @@ pub fn runner_sheet(estimate: Estimate, stretches: [Stretch], race: [Run]) -> Te
   sheet
 }
 
+// Returns a line for each of the runner's times that was set aside.
+pub fn bad_time_warnings(run: Run) -> List<Text> {
+  run.details.set_aside.map(position => {
+    control = run.course.controls[position]
+    warning = "{run.name} ({run.course.name}): the time at {control} can't be trusted"
+    printf.replace_control_chars("{warning}, so it counts as a missing punch")
+  })
+}
+
 fn total(estimate: Estimate) -> Text {
   recorded = estimate.run.recorded_time() else return "Did not finish"
 

@@ -41,6 +41,11 @@ spec fn leads_to(splits: [Split], end: Int) -> Bool {
     and every i in 1..splits.size { splits[i].from == splits[i - 1].to }
 }
 
+// What an export says about a run besides its times. The estimates use none of it.
+pub data Details {
+  set_aside: List<Size> = [],  // the positions whose times were bad, and became missing punches
+}
+
 pub type Run {
   pub readonly name: Text,
   pub readonly course: Frozen<Course>,
@@ -48,6 +53,7 @@ pub type Run {
   pub readonly punches: List<Seconds?>,  // the time since the start, at each of the controls
   pub readonly splits: List<Split>,
   pub readonly last_punched: Size,  // the finish's position, unless the runner gave up
+  pub readonly details: Details,
 }
   claim @punches.size == @course.controls.size and @last_punched < @punches.size
   claim every position in @last_punched + 1..@punches.size { @punches[position] is none }
@@ -68,6 +74,7 @@ pub fn Run.new(
   course: Frozen<Course>,
   start: TimeOfDay?,
   punches: [Seconds?],
+  take details: Details = Details {},
 ) -> Run {
   require punches.size == course.controls.size and punches[0] == 0
   claim if succeeds { result.punches == punches }
@@ -95,7 +102,7 @@ pub fn Run.new(
     left = arrived
   }
 
-  Run { name, course, start, punches, splits, last_punched: from }
+  Run { name, course, start, punches, splits, last_punched: from, details }
 }
 
 // Returns the time at the finish, or none if the runner didn't get there.
