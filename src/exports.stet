@@ -132,7 +132,8 @@ fn read_run(runner: Element, outcome: Element, course_name: Str) -> Run {
   punches.push(finish)
 
   course = Frozen.of(Course { name: course_name, controls })
-  Run(name_of(runner), course, start, punches, Details { set_aside }) catch _ {
+  details = Details { set_aside, is_disqualified: outcome.text_of("Status") == "Disqualified" }
+  Run(name_of(runner), course, start, punches, details) catch _ {
     panic("trusted times never go backward")
   }
 }

@@ -636,3 +636,35 @@ test "a bad export gives its line, and no report" with scenarios {
       == CommandResult { exit_code: 1, stderr: "minutes: {message}\n" }
   })
 }
+
+test "a disqualified finisher is marked, and is ordered with those who skipped controls"
+    with scenarios {
+  with_tool(() => {
+    input = export([
+      class(
+        "H21",
+        [
+          person("V", outcome("31=200 32=500 33=- 100=-", "", "Disqualified")),
+          person("W", outcome("31=200 32=500 33=740 100=-", "898", "Disqualified")),
+          person("X", outcome("31=200 32=500 33=740 100=-", "899")),
+          person("Y", outcome("31=- 32=- 33=- 100=-", "900", "Disqualified")),
+          person("Z", outcome("31=160 32=400 33=652 100=812", "844", "Disqualified")),
+        ] + exported_trio(),
+      ),
+    ])
+    (overview, sheets) = printed("--min-finishers 3", input).cut_text("\n\n")
+    expect overview == """
+      Course H21  Recorded  Lost  Clean
+      Aino Aho       13:04  0:00  13:04
+      Eero Mäki      16:20  0:00  16:20
+      Helmi Oja      20:25  0:00  20:25
+      Z              14:04  1:00  13:04  disqualified
+      W              14:58               disqualified; skipped controls
+      X              14:59               skipped controls
+      Y              15:00     ?      ?  disqualified
+      V                  -               did not finish
+      """
+    expect sheets
+      == printed("--min-finishers 3", input.replace("Disqualified", "OK")).cut_text("\n\n").1
+  })
+}

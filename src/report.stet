@@ -10,7 +10,7 @@ import ./times
 const max_names = 4
 
 // Returns a table for each course, with its finishers in order of their recorded times. Those who
-// skipped controls follow the other finishers.
+// skipped controls or were disqualified follow the other finishers.
 pub fn overview(all: [Estimate]) -> Text {
   var tables = List<Text>()
   for name, on_course in all.group_by(estimate => estimate.run.course.name) {
@@ -24,20 +24,24 @@ pub fn overview(all: [Estimate]) -> Text {
 
 fn finishing_order(estimate: Estimate) -> (Bool, Bool, Int) {
   time = estimate.run.recorded_time() else return (true, false, 0)
-  (false, estimate.has_skipped_controls(), time)
+  (false, estimate.has_skipped_controls() or estimate.run.details.is_disqualified, time)
 }
 
 fn overview_row(estimate: Estimate) -> List<Text> {
   name = estimate.run.name
   recorded = estimate.run.recorded_time() else return [name, "-", "", "", "did not finish"]
 
-  var row: List<Text> = [name, times.format(recorded)]
-  clean = estimate.clean_time else return row + ["", "", "skipped controls"]
+  var row: List<Text> = [name, times.format(recorded)], remarks = List<Text>()
+  if estimate.run.details.is_disqualified { remarks.push("disqualified") }
+  clean = estimate.clean_time else {
+    remarks.push("skipped controls")
+    return row + ["", "", remarks.join("; ")]
+  }
+
   unjudged = unjudged_count(estimate)
-  if unjudged == estimate.splits.size { return row + ["?", "?"] }
+  if unjudged == estimate.splits.size { return row + ["?", "?", remarks.join("; ")] }
 
   row.extend([times.format(estimate.lost), times.format(clean)])
-  var remarks = List<Text>()
   if estimate.run.splits.any(split => split.is_merged()) { remarks.push("missing punch") }
   if unjudged > 0 { remarks.push(no_estimate_for(unjudged)) }
   row + [remarks.join("; ")]

@@ -44,6 +44,7 @@ spec fn leads_to(splits: [Split], end: Int) -> Bool {
 // What an export says about a run besides its times. The estimates use none of it.
 pub data Details {
   set_aside: List<Size> = [],  // the positions whose times were bad, and became missing punches
+  is_disqualified: Bool = false,
 }
 
 pub type Run {
