@@ -71,7 +71,8 @@ fn class_entries(class_result: Element) -> List<Entry> {
   var entries = List<Entry>()
   for child in class_result.children {
     if child.name == "PersonResult" and result_of(child) is some(outcome) {
-      entries.push(Entry { run: read_run(child, outcome, class_name), line: child.line })
+      run = read_run(child, outcome, class_name, club_names_of(child))
+      entries.push(Entry { run, line: child.line })
     } else if child.name == "TeamResult" {
       entries.append(team_entries(child, class_name))
     }
@@ -86,7 +87,10 @@ fn team_entries(team: Element, class_name: Str) -> List<Entry> {
     if member.name == "TeamMemberResult" and result_of(member) is some(outcome) {
       leg = outcome.text_of("Leg")
       course_name = if leg.is_empty() { "{class_name}" } else { "{class_name} leg {leg}" }
-      entries.push(Entry { run: read_run(member, outcome, course_name), line: member.line })
+      own_club = club_names_of(member)
+      club_names = if own_club.is_empty() { club_names_of(team) } else { own_club }
+      run = read_run(member, outcome, course_name, club_names)
+      entries.push(Entry { run, line: member.line })
     }
   }
 
@@ -109,7 +113,12 @@ fn result_of(runner: Element) -> read Element? {
   if absent_statuses.has(outcome.text_of("Status")) { none } else { outcome }
 }
 
-fn read_run(runner: Element, outcome: Element, course_name: Str) -> Run {
+fn read_run(
+  runner: Element,
+  outcome: Element,
+  course_name: Str,
+  take club_names: List<Text>,
+) -> Run {
   start = read_start(outcome)
   finish = read_finish(outcome)
 
@@ -132,7 +141,8 @@ fn read_run(runner: Element, outcome: Element, course_name: Str) -> Run {
   punches.push(finish)
 
   course = Frozen.of(Course { name: course_name, controls })
-  details = Details { set_aside, is_disqualified: outcome.text_of("Status") == "Disqualified" }
+  is_disqualified = outcome.text_of("Status") == "Disqualified"
+  details = Details { set_aside, is_disqualified, club_names }
   Run(name_of(runner), course, start, punches, details) catch _ {
     panic("trusted times never go backward")
   }
@@ -157,6 +167,19 @@ fn name_of(runner: Element) -> Text {
   name = runner.child("Person")?.child("Name") else return "Unknown"
   full = unicode.trim("{name.text_of("Given")} {name.text_of("Family")}")
   if full.is_empty() { "Unknown" } else { full }
+}
+
+// A team may have several Organisations.
+fn club_names_of(runner_or_team: Element) -> List<Text> {
+  var names = List<Text>()
+  for child in runner_or_team.children {
+    if child.name != "Organisation" { continue }
+    for field in ["Name", "ShortName"] {
+      if given(child, field) is some(name) { names.push(name.text) }
+    }
+  }
+
+  names
 }
 
 // Returns the child with this name, unless it's absent or blank.

@@ -1,6 +1,6 @@
 // These go through results.parse, which tells an export from a CSV and refuses repeats.
 import ./results { BadLine }
-import ./sample_exports { class, export, outcome, person, start_time, team }
+import ./sample_exports { class, club, export, outcome, person, start_time, team }
 
 // The runner is on line 5.
 fn solo(rest: Str) -> Text { export([class("H21", [person("Aino Aho", rest)])]) }
@@ -54,6 +54,21 @@ test "a relay runner's course is named for their leg, and their times are their 
     Jukola,start,finish
     Onni Salo,,8:20
     """)
+}
+
+test "a relay runner has their own club, or else their team's" {
+  ran = outcome("", "")
+  nested = "<Organisation><Name>Own</Name><ParentOrganisation><Name>X</Name></ParentOrganisation></Organisation>"
+  members = [person("A", nested + ran), person("B", ran), person("C", club("", " ") + ran)]
+  all = results.parse(export([
+    class("Jukola", [
+      team(members, club("One", "1") + club("Two", "")),
+      team([person("D", ran)]),
+      person("E", ran),
+    ]),
+  ]))
+  expect all.map(run => run.details.club_names.join(" "))
+    == ["Own", "One 1 Two", "One 1 Two", "", ""]
 }
 
 // Few codes and short legs give repeated controls, times of zero, repeated times and repeated

@@ -1,4 +1,4 @@
-// minutes [--runner NAME] [--min-finishers N] [FILE]
+// minutes [--runner NAME] [--club NAME] [--min-finishers N] [FILE]
 //
 // Reads an orienteering race's results, and prints where each runner lost time.
 import cli
@@ -15,6 +15,7 @@ import ./runs { Run }
 data Options {
   file: cli.File?,                  // the results, or standard input if it's left out
   runner: Text?,                    // print only this runner's sheet
+  club: Text?,                      // print only this club's runners
   min_finishers: MinFinishers = 5,  // the finishers that a leg needs for an estimate
 }
 
@@ -22,7 +23,10 @@ data Options {
 type MinFinishers = Int where it >= 3
 
 Options is cli.Cli {
-  file as "FILE", runner as "--runner NAME", min_finishers as "--min-finishers N"
+  file as "FILE",
+  runner as "--runner NAME",
+  club as "--club NAME",
+  min_finishers as "--min-finishers N"
 }
 
 data Failure { exit_code: u8, message: Text }
@@ -49,7 +53,7 @@ fn run(options: Options) {
     fail Failure { exit_code: bad_results, message: "there are no runners" }
   }
 
-  chosen = chosen_runners(race, options.runner)
+  chosen = chosen_runners(race, options.runner, options.club)
   all = estimates.for_race(race, options.min_finishers) catch e {
     fail Failure { exit_code: bad_results, message: "the times couldn't be fitted: {e.message}" }
   }
@@ -60,7 +64,7 @@ fn run(options: Options) {
 
   visits = packs.Visits(race)
   io.with_stdout(print => {
-    if options.runner is none { print(report.overview(all) + "\n") }
+    if options.runner is none { print(report.overview(all, chosen) + "\n") }
     for index, runner in chosen {
       if index > 0 { print("\n") }
       print(report.runner_sheet(all[runner], packs.stretches(race, visits, runner), race))
@@ -71,18 +75,25 @@ fn run(options: Options) {
 }
 
 // Returns the indexes of the runs to print. A name may have several, on different courses.
-fn chosen_runners(race: [Run], name: Text?) -> List<Size> {
-  key = name.map(text => unicode.name_key(text))
+fn chosen_runners(race: [Run], name: Text?, club: Text?) -> List<Size> {
   var chosen = List<Size>()
   for runner, each in race {
-    if key is none or key == unicode.name_key(each.name) { chosen.push(runner) }
+    if matches(name, [each.name]) and matches(club, each.details.club_names) { chosen.push(runner) }
   }
 
-  if chosen.is_empty() and name is some(unknown) {
-    fail Failure { exit_code: bad_argument, message: "there's no runner named \"{unknown}\"" }
+  if chosen.is_empty() {
+    named = name.map(text => " named \"{text}\"") else ""
+    in_club = club.map(text => " in the club \"{text}\"") else ""
+    fail Failure { exit_code: bad_argument, message: "there's no runner{named}{in_club}" }
   }
 
   chosen
+}
+
+// An option that's left out matches everyone.
+fn matches(option: Text?, names: [Text]) -> Bool {
+  key = unicode.name_key(option else return true)
+  names.any(name => unicode.name_key(name) == key)
 }
 
 fn main() -> u8 {

@@ -1,7 +1,7 @@
 // These tests run the real main on a simulated machine.
 import server/scenarios { CommandResult, run_command, start_command }
 import ./fitter { Fit, Fitter }
-import ./sample_exports { class, export, outcome, person }
+import ./sample_exports { class, club, export, outcome, person, start_time, team }
 
 const race = """
   Long,start,31,32,33,34,finish
@@ -440,8 +440,8 @@ test "a time that a spreadsheet turned into 24:33:00 is refused" with scenarios 
   })
 }
 
-const pyrinto =
-  "<Organisation><Name>Tampereen Pyrintö</Name><ShortName>TP</ShortName></Organisation>"
+const pyrinto = club("Tampereen Pyrintö", "TP")
+const rasti = club("Kalevan Rasti", "KR")
 
 // The trio's times, as in an export.
 const quick = "31=160 32=400 33=592 100=752"
@@ -666,5 +666,165 @@ test "a disqualified finisher is marked, and is ordered with those who skipped c
       """
     expect sheets
       == printed("--min-finishers 3", input.replace("Disqualified", "OK")).cut_text("\n\n").1
+  })
+}
+
+fn two_clubs() -> Text {
+  sanni = outcome("31=200 32=500 33=860 100=1060", "1100", extra: start_time("18:00:10"))
+  export([
+    class("H21", [
+      person("Aino Aho", pyrinto + outcome(quick, "784")),
+      person("Eero Mäki", pyrinto + outcome(typical, "980", extra: start_time("18:00:00"))),
+      person("Helmi Oja", pyrinto + outcome(slow, "1225")),
+      person("Onni Salo", rasti + outcome("31=160 32=400 33=- 100=752", "784", "Disqualified")),
+      person("Sanni Laine", rasti + sanni),
+      person("Lumi Koski", rasti + outcome("31=200 32=500 33=740 100=-", "899", "MissingPunch")),
+    ]),
+    class("H60", [person("Väinö Niemi", pyrinto + outcome(slow, "1225"))]),
+  ])
+}
+
+test "a club gets only its own rows and sheets, which still name other clubs' runners"
+    with scenarios {
+  with_tool(() => {
+    expect printed("--min-finishers 3 --club {each("kr", `" KALEVAN rasti"`)}", two_clubs()) == """
+      Course H21   Recorded  Lost  Clean
+      Sanni Laine     18:20  2:00  16:20
+      Onni Salo       13:04  0:00  13:04  disqualified; missing punch
+      Lumi Koski      14:59               skipped controls
+
+      Onni Salo (H21)
+      Recorded 13:04 = clean run 13:04 + lost 0:00
+      Pace: 20% less time per leg than a typical finisher
+      Leg  Controls    Time  Expected  Lost
+        1  start-31    2:40      2:40
+        2  31-32       4:00      4:00
+      3-4  32-100      5:52      5:52        no punch at 33
+        5  100-finish  0:32      0:32
+
+      Sanni Laine (H21)
+      Recorded 18:20 = clean run 16:20 + lost 2:00
+      Pace: the same as a typical finisher's
+      Leg  Controls    Time  Expected  Lost
+        1  start-31    3:20      3:20
+        2  31-32       5:00      5:00
+        3  32-33       6:00      4:00  2:00
+        4  33-100      3:20      3:20
+        5  100-finish  0:40      0:40
+      Together on legs 1-2 with Eero Mäki
+
+      Lumi Koski (H21)
+      Recorded 14:59, with no clean time: skipped controls
+      Pace: the same as a typical finisher's
+      Leg  Controls   Time  Expected  Lost
+        1  start-31   3:20      3:20
+        2  31-32      5:00      5:00
+        3  32-33      4:00      4:00
+      4-5  33-finish  2:39      4:00        no punch at 100
+      """
+  })
+}
+
+test "a sheet is the same with or without --club" with scenarios {
+  with_tool(() => {
+    sheets = [
+      printed("", two_clubs()),
+      printed("--club tp", two_clubs()),
+      printed("--club kr", two_clubs()),
+    ].map(
+      output => output.split_text("\n\n")
+        .filter(part => not part.starts_with("Course"))
+        .map(part => "{part}")
+    )
+    expect sheets[0].size == 7 and sheets[0].sorted() == (sheets[1] + sheets[2]).sorted()
+    expect printed(`--club kr --runner "sanni laine"`, two_clubs()) == sheets[0][4]
+  })
+}
+
+fn relay_runner(name: Str, leg: Int, start: Str, splits: Str, finish: Int, overall: Int) -> Text {
+  total = "<OverallResult><Time>{overall}</Time><Status>OK</Status></OverallResult>"
+  person(name, outcome(splits, "{finish}", extra: "<Leg>{leg}</Leg>{start_time(start)}{total}"))
+}
+
+test "a relay's runners are in their team's club" with scenarios {
+  with_tool(() => {
+    first = [
+      relay_runner("Aino Aho", 1, "14:00:00", quick, 784, 784),
+      relay_runner("Eero Mäki", 2, "14:13:04", quick, 784, 1568),
+    ]
+    second = [
+      relay_runner("Helmi Oja", 1, "14:00:00", slow, 1225, 1225),
+      relay_runner("Onni Salo", 2, "14:20:25", slow, 1225, 2450),
+    ]
+    third = [
+      relay_runner("Sanni Laine", 1, "14:00:00", typical, 980, 980),
+      relay_runner("", 2, "14:16:20", "31=200 42=560 33=760 100=960", 1000, 1980),
+    ]
+    teams = [
+      team(first, pyrinto),
+      team(second, pyrinto),
+      team(third, club("Rasti &amp; Polku", "RP")),
+    ]
+    expect printed(`--min-finishers 3 --club "rasti & polku"`, export([class("Venla", teams)]))
+      == """
+        Course Venla leg 1  Recorded  Lost  Clean
+        Sanni Laine            16:20  0:00  16:20
+
+        Course Venla leg 2  Recorded  Lost  Clean
+        Unknown                16:40  0:00  16:40  no estimate for 2 splits
+
+        Sanni Laine (Venla leg 1)
+        Recorded 16:20 = clean run 16:20 + lost 0:00
+        Pace: the same as a typical finisher's
+        Leg  Controls    Time  Expected  Lost
+          1  start-31    3:20      3:20
+          2  31-32       5:00      5:00
+          3  32-33       4:00      4:00
+          4  33-100      3:20      3:20
+          5  100-finish  0:40      0:40
+
+        Unknown (Venla leg 2)
+        Recorded 16:40 = clean run 16:40 + lost 0:00, with no estimate for 2 splits
+        Pace: the same as a typical finisher's
+        Leg  Controls    Time  Expected  Lost
+          1  start-31    3:20      3:20
+          2  31-42       6:00         ?     ?  too few finishers
+          3  42-33       3:20         ?     ?  too few finishers
+          4  33-100      3:20      3:20
+          5  100-finish  0:40      0:40
+        """
+  })
+}
+
+test "a club's tables keep the whole race's order, and it gets only its own warnings"
+    with scenarios {
+  with_tool(() => {
+    input = export([
+      class("A", [person("Aino", pyrinto + outcome("31=-5", "60"))]),
+      class("B", [person("Eero", rasti + outcome("31=-5", "60"))]),
+      class("A", [person("Onni", rasti + outcome("31=30", "60"))]),
+    ])
+    result = run_command("--club KR", input: input)
+    expect result.stdout.lines().filter(line => line.starts_with("Course")).map(line => line[..8])
+      == ["Course A", "Course B"]
+    expect result.stderr.lines().size == 1 and result.stderr.contains("Eero")
+  })
+}
+
+test "a club that nobody matches is named" with scenarios {
+  with_tool(() => {
+    input = export([
+      class("H21", exported_trio() + [person("Onni Salo", rasti + outcome(typical, "980"))]),
+    ])
+    expect run_command(`--club "Kalevan Rasti" --runner "Aino Aho"`, input: input)
+      == CommandResult {
+        exit_code: 2,
+        stderr: "minutes: there's no runner named \"Aino Aho\" in the club \"Kalevan Rasti\"\n",
+      }
+
+    expect run_command("--club Kalevan", input: each(input[..], race)) == CommandResult {
+      exit_code: 2,
+      stderr: "minutes: there's no runner in the club \"Kalevan\"\n",
+    }
   })
 }

@@ -9,13 +9,23 @@ import ./times
 // After a mass start, a runner can have hundreds of companions.
 const max_names = 4
 
-// Returns a table for each course, with its finishers in order of their recorded times. Those who
-// skipped controls or were disqualified follow the other finishers.
-pub fn overview(all: [Estimate]) -> Text {
+// Returns a table of the chosen runners on each course, with its finishers in order of their
+// recorded times. Those who skipped controls or were disqualified follow the other finishers.
+pub fn overview(all: [Estimate], chosen: [Size]) -> Text {
+  // The whole race sets the order of the tables.
+  var by_course = Map.of(all, estimate => (estimate.run.course.name, List<Size>()))
+  for runner in chosen {
+    by_course.get_or_insert(all[runner].run.course.name, []).push(runner)
+  }
+
   var tables = List<Text>()
-  for name, on_course in all.group_by(estimate => estimate.run.course.name) {
+  for name, runners in by_course {
+    if runners.is_empty() { continue }
     var rows: List<List<Text>> = [["Course {name}", "Recorded", "Lost", "Clean"]]
-    for estimate in on_course.sorted_by(finishing_order) { rows.push(overview_row(estimate)) }
+    for runner in runners.sorted_by(runner => finishing_order(all[runner])) {
+      rows.push(overview_row(all[runner]))
+    }
+
     tables.push(unicode.format_table(rows, [:left, :right, :right, :right]))
   }
 

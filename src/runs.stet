@@ -45,6 +45,7 @@ spec fn leads_to(splits: [Split], end: Int) -> Bool {
 pub data Details {
   set_aside: List<Size> = [],  // the positions whose times were bad, and became missing punches
   is_disqualified: Bool = false,
+  club_names: List<Text> = [],  // full and short
 }
 
 pub type Run {

@@ -43,4 +43,8 @@ fn split_time(split: Str) -> Text {
   "<SplitTime>{control}{time.map(text => "<Time>{text}</Time>") else ""}</SplitTime>"
 }
 
+pub fn club(name: Str, short_name: Str) -> Text {
+  "<Organisation><Name>{name}</Name><ShortName>{short_name}</ShortName></Organisation>"
+}
+
 pub fn start_time(clock: Str) -> Text { "<StartTime>2026-06-13T{clock}+03:00</StartTime>" }
