@@ -1,10 +1,15 @@
 #!/usr/bin/env python3
-"""Runs the built program on a relay as large as Jukola, and checks its report against the input."""
+"""Runs the built program on a relay as large as Jukola, and checks its report against the input.
+
+The same race as an export has to give the same report, in at most twice the time.
+"""
 import os
 import random
 import re
 import subprocess
+import time
 from collections import defaultdict, namedtuple
+from concurrent.futures import ThreadPoolExecutor
 
 TEAMS, STAGES, CONTROLS = 2000, 7, 24
 rng = random.Random(1)
@@ -51,10 +56,43 @@ def make_race():
                 punches[18:] = [None] * 6 + [max(filter(None, punches[:18])) + 200]
             name = f"Runner {team}/{stage}"
             runners.append(Runner(name, stage, course, start, punches))
-            lines.append(",".join([f"Stage {stage}", *course]))
+            lines.append(",".join([f"Jukola leg {stage}", *course]))
             lines.append(",".join([name, clock(start % 86400), *punch_cells(punches)]))
             start += elapsed
     return lines, runners
+
+
+def member_lines(runner):
+    """Writes a runner as a timing program does, with an element on each line."""
+    given, family = runner.name.split()
+    *controls, finish = runner.punches
+    yield from ["<TeamMemberResult>", "<Person>", "<Name>", f"<Family>{family}</Family>", f"<Given>{given}</Given>"]
+    yield from ["</Name>", "</Person>", "<Result>", f"<Leg>{runner.stage}</Leg>"]
+    yield f"<StartTime>2026-06-{13 + runner.start // 86400}T{clock(runner.start % 86400):0>8}+03:00</StartTime>"
+    yield f"<Time>{finish}</Time>" if finish else "<Status>DidNotFinish</Status>"
+    for code, punch in zip(runner.course[1:], controls):
+        yield "<SplitTime>" if punch else '<SplitTime status="Missing">'
+        yield f"<ControlCode>{code}</ControlCode>"
+        yield from [f"<Time>{punch}.5</Time>"] if punch else []
+        yield "</SplitTime>"
+    yield from ["</Result>", "</TeamMemberResult>"]
+
+
+def export_lines(runners):
+    yield from ['<ResultList iofVersion="3.0">', "<ClassResult>", "<Class><Name>Jukola</Name></Class>"]
+    for team in range(TEAMS):
+        yield "<TeamResult>"
+        for runner in runners[team * STAGES : (team + 1) * STAGES]:
+            yield from (" " * 12 + line for line in member_lines(runner))
+        yield "</TeamResult>"
+    yield from ["</ClassResult>", "</ResultList>"]
+
+
+def timed_report(path):
+    began = time.monotonic()
+    done = subprocess.run([os.environ["PROGRAM"], path], capture_output=True, text=True)
+    assert (done.returncode, done.stderr) == (0, ""), done.stderr
+    return done.stdout, time.monotonic() - began
 
 
 def check_sheet(sheet, punches):
@@ -126,7 +164,15 @@ def company_lines(runner, runners):
 lines, runners = make_race()
 with open("race.csv", "w") as file:
     file.write("\n".join(lines))
-report = subprocess.run([os.environ["PROGRAM"], "race.csv"], stdout=subprocess.PIPE, text=True, check=True).stdout
+with open("race.xml", "w") as file:
+    file.write("\r\n".join(export_lines(runners)))
+
+# They run side by side, so that a busy machine slows both alike.
+with ThreadPoolExecutor() as pool:
+    (report, csv_seconds), (export_report, export_seconds) = pool.map(timed_report, ["race.csv", "race.xml"])
+assert export_report == report
+assert export_seconds <= 2 * csv_seconds, (export_seconds, csv_seconds)
+
 sections = report.split("\n\n")
 tables, sheets = sections[:STAGES], sections[STAGES:]
 assert len(sheets) == TEAMS * STAGES
