@@ -84,8 +84,12 @@ between 30 seconds and 5 minutes.
 | Runners on a course | Mistakes found | Clean legs flagged | Clean times off by, on average |
 |-:|-|-|-|
 | 5 | 85% (worst race 65%) | 0.8% | 3.2% (worst race 8.8%) |
+| 5, sharing more legs | 88% (worst race 69%) | 0.5% | 2.4% (worst race 5.8%) |
 | 10 | 93% (worst race 86%) | 0.7% | 1.6% (worst race 3.5%) |
 | 25 | 95% (worst race 91%) | 0.5% | 1.2% (worst race 1.7%) |
+
+In the first row, the shortest course shares just one leg besides the run-in. When most of a course go
+wrong there, the run-in isn't allowed to correct it. In the second row that course shares five.
 
 Other races can do worse: a separate set of made-up ones, tried on an earlier fit, gave 79% of mistakes
 found with 5 runners on a course, and 89% with 10. With a handful of runners, take the losses as rough.

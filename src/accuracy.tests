@@ -11,13 +11,21 @@ const courses: List<(Text, F64)> = [
   ("61 62 53 37 63 64 65 66 100", 1.5),
 ]
 
+// The same, but the third shares five legs besides the run-in, and not just one.
+const linked_courses: List<(Text, F64)> = courses[..2] + [("31 62 53 37 38 64 42 43 100", 1.5)]
+
 data Planted { run: Run, mistakes: List<Int> }
 
 // Each course has `field` runners. Each leg varies by about `noise` of itself, and one in five has
 // a mistake of between 30 seconds and 5 minutes.
-fn planted_race(seed: u64, field: Int = 25, noise: F64 = 0.05) -> List<Planted> {
+fn planted_race(
+  seed: u64,
+  field: Int = 25,
+  noise: F64 = 0.05,
+  is_linked: Bool = false,
+) -> List<Planted> {
   var rng = random.new(seed), race = List<Planted>(), difficulties = Map<Leg, Int>()
-  for (codes, course_pace) in courses {
+  for (codes, course_pace) in (if is_linked { linked_courses } else { courses }) {
     course = samples.course(codes)
     for _ in 0..field {
       pace = course_pace * (0.15 * rng.normal()).exp()
@@ -86,17 +94,24 @@ test "clean times are close to the true ones" {
 
 // These are the percentages that README.md gives. Each is a little worse than what was measured, so
 // that they catch a fit that gets worse. The last two are for the worst single race.
-table Field | runners: Int | found: F64 | flagged: F64 | error: F64 | worst_found: F64
-    | worst_error: F64 {
-  small  | 5  | 85.0 | 0.9 | 3.3  | 63.0 | 9.0
-  medium | 10 | 92.0 | 0.7 | 1.6  | 85.0 | 3.5
-  large  | 25 | 94.0 | 0.7 | 1.25 | 89.0 | 1.8
+// `small` has looser limits than `linked`, because the run-in may not correct the scale when most
+// of a course go wrong on its one linking leg.
+table Field | runners: Int | is_linked: Bool | found: F64 | flagged: F64 | error: F64
+    | worst_found: F64 | worst_error: F64 {
+  linked | 5  | true  | 85.0 | 0.7 | 3.1  | 65.0 | 8.0
+  small  | 5  | false | 85.0 | 0.9 | 3.3  | 63.0 | 9.0
+  medium | 10 | false | 92.0 | 0.7 | 1.6  | 85.0 | 3.5
+  large  | 25 | false | 94.0 | 0.7 | 1.25 | 89.0 | 1.8
 }
 
 test "accuracy holds up as far as the size of the field allows" {
   field = each(Field.all)
-  races =
-    List.filled_by(40, index => estimated(planted_race(u64(index + 1), field.runners, noise: 0.06)))
+  races = List.filled_by(
+    40,
+    index => estimated(
+      planted_race(u64(index + 1), field.runners, noise: 0.06, is_linked: field.is_linked)
+    ),
+  )
   for race in races {
     expect percents_reported(race).0 >= field.worst_found
     expect percent_error(race) < field.worst_error
