@@ -82,13 +82,14 @@ fn class_entries(class_result: Element) -> List<Entry> {
 }
 
 fn team_entries(team: Element, class_name: Str) -> List<Entry> {
+  team_club = club_names_of(team)
   var entries = List<Entry>()
   for member in team.children {
     if member.name == "TeamMemberResult" and result_of(member) is some(outcome) {
       leg = outcome.text_of("Leg")
       course_name = if leg.is_empty() { "{class_name}" } else { "{class_name} leg {leg}" }
       own_club = club_names_of(member)
-      club_names = if own_club.is_empty() { club_names_of(team) } else { own_club }
+      club_names = if own_club.is_empty() { team_club } else { own_club }
       run = read_run(member, outcome, course_name, club_names)
       entries.push(Entry { run, line: member.line })
     }
@@ -131,15 +132,7 @@ fn read_run(
   }
 
   controls.push("finish")
-  punched = real_punches(written)
-  var punches: List<Seconds?> = [0], set_aside = List<Size>()
-  for index, punch in bad_times.trusted(punched, finish) {
-    if punch is none and punched[index] is not none { set_aside.push(punches.size) }
-    punches.push(punch)
-  }
-
-  punches.push(finish)
-
+  Sifted { punches, set_aside } = sift(written, finish)
   course = Frozen.of(Course { name: course_name, controls })
   is_disqualified = outcome.text_of("Status") == "Disqualified"
   details = Details { set_aside, is_disqualified, club_names }
@@ -148,10 +141,79 @@ fn read_run(
   }
 }
 
+// The last time other than zero that's written before this index, or else the start's.
+spec fn time_before(written: [Int?], index: Int) -> Int {
+  if index <= 0 or index > written.size { return 0 }
+  if written[index - 1] is some(seconds) and seconds != 0 { return seconds }
+  time_before(written, index - 1)
+}
+
+spec fn shows_punch(written: [Int?], index: Int) -> Bool {
+  written.get(index) is some(some(seconds))
+    and seconds != 0
+    and seconds != time_before(written, index)
+}
+
+// A run's punches, from its start to its finish, and the positions that were set aside.
+data Sifted { punches: List<Seconds?>, set_aside: List<Size> }
+
+// `written` has an item for each control between the start and the finish.
+fn sift(written: [Int?], finish: Elapsed?) -> Sifted {
+  claim result.punches.size == written.size + 2
+    and result.punches[0] == 0
+    and result.punches[written.size + 1] == finish
+  claim every position in result.set_aside {
+    1 <= position <= written.size and result.punches[position] is none
+  }
+
+  // **No control's time can get a run refused for going backward.**
+  claim every later in 0..result.punches.size {
+    every earlier in 0..later {
+      if result.punches[earlier] is some(a) and result.punches[later] is some(b) { a <= b }
+    }
+  }
+
+  // **Each punch is the time written for its control, and none is dropped without being listed.**
+  claim every index in 0..written.size {
+    match result.punches[index + 1] {
+      some(seconds) => shows_punch(written, index)
+        and written[index] == Int(seconds)
+        and not result.set_aside.has(index + 1)
+      none => result.set_aside.has(index + 1) == shows_punch(written, index)
+    }
+  }
+
+  punched = real_punches(written)
+  trusted = bad_times.trusted(punched, finish)
+  var punches: List<Seconds?> = [0], set_aside = List<Size>()
+  for index, punch in trusted {
+    invariant punches.size == index + 1 and punches[0] == 0
+    invariant every position in 1..=index { punches[position] == trusted[position - 1] }
+    invariant every position: Size {
+      set_aside.has(position)
+        == (1 <= position <= index
+          and trusted[position - 1] is none
+          and punched[position - 1] is not none)
+    }
+
+    if punch is none and punched[index] is not none { set_aside.push(punches.size) }
+    punches.push(punch)
+  }
+
+  punches.push(finish)
+  Sifted { punches, set_aside }
+}
+
 // As in a CSV, a time of zero is a missing punch, and so is one that repeats the last punch.
 fn real_punches(written: [Int?]) -> List<Int?> {
+  claim result.size == written.size and every i in 0..written.size {
+    result[i] == if shows_punch(written, i) { written[i] } else { none }
+  }
+
   var punches = List<Int?>(), last_time = 0
-  for each in written {
+  for index, each in written {
+    invariant last_time == time_before(written, index)
+
     if each is some(seconds) and seconds != 0 and seconds != last_time {
       punches.push(seconds)
       last_time = seconds

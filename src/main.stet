@@ -41,6 +41,18 @@ fn run(options: Options) {
     least == options.min_finishers and last results.parse returned parsed and asked == parsed
   }
 
+  // **A sheet is made from the whole race, whoever else is chosen.**
+  claim before report.runner_sheet(estimate, company, everyone) {
+    last results.parse returned parsed
+      and everyone == parsed
+      and last estimates.for_race returned estimated
+      and last packs.stretches(searched, _, runner) returned found
+      and searched == parsed
+      and company == found
+      and runner < estimated.size
+      and identical(estimate, estimated[runner])
+  }
+
   input = io.reader_or_stdin(options.file?.path()).read_all() catch e {
     fail Failure { exit_code: bad_argument, message: "{e}" }
   }

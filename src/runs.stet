@@ -64,6 +64,11 @@ pub type Run {
   claim every split in @splits { is_recorded(split, @punches) }
   claim leads_to(@splits, @last_punched)
 
+  // **No split begins or ends at a time that was set aside.**
+  claim every split in @splits {
+    not @details.set_aside.has(split.from) and not @details.set_aside.has(split.to)
+  }
+
   // **No second is lost or counted twice.**
   claim @punches[@last_punched] is some(time) and time == @splits.sum(split => split.seconds)
 
@@ -79,7 +84,11 @@ pub fn Run.new(
   take details: Details = Details {},
 ) -> Run {
   require punches.size == course.controls.size and punches[0] == 0
-  claim if succeeds { result.punches == punches }
+  require every position in details.set_aside {
+    position < punches.size and punches[position] is none
+  }
+
+  claim if succeeds { result.punches == punches and result.details == old details }
   claim if succeeds {
     result.name == old name and result.course == course and result.start == start
   }
