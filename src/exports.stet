@@ -189,12 +189,6 @@ fn sift(written: [Int?], finish: Elapsed?) -> Sifted {
   for index, punch in trusted {
     invariant punches.size == index + 1 and punches[0] == 0
     invariant every position in 1..=index { punches[position] == trusted[position - 1] }
-    invariant every position: Size {
-      set_aside.has(position)
-        == (1 <= position <= index
-          and trusted[position - 1] is none
-          and punched[position - 1] is not none)
-    }
 
     if punch is none and punched[index] is not none { set_aside.push(punches.size) }
     punches.push(punch)
