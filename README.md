@@ -26,12 +26,19 @@ The first run prints a table for each course, and a sheet for every runner. The 
       7  36-100      1:58      1:57
       8  100-finish  0:29      0:29
 
-It exits with 1 if the results are malformed or can't be fitted, 2 for a bad argument or an
-unreadable file, and 3 if the output couldn't be written.
+`--club NAME` prints only one club's table rows and sheets, which are the same as in the full report.
+It takes the club's name or short name, in any case, and needs an export, since a CSV has no clubs.
+With `--runner` too, both have to match.
+
+It exits with 1 if the results are malformed or can't be fitted, 2 for a bad argument, an unreadable
+file or a runner or club that nobody matches, and 3 if the output couldn't be written.
 
 ## The results file
-It's a CSV, with commas, semicolons or tabs. With no file named, it's read from standard input. Each
-course has a heading, with its name and control codes, and then a row for each runner.
+It's a CSV or a timing program's export. With no file named, it's read from standard input.
+
+### A CSV
+It may have commas, semicolons or tabs. Each course has a heading, with its name and control codes,
+and then a row for each runner.
 
     Long,start,31,32,finish
     Aino Virtanen,18:00,2:58,8:01,14:52
@@ -48,6 +55,49 @@ course has a heading, with its name and control codes, and then a row for each r
 - A row is refused if it has a punch and repeats an earlier one: the same name (ignoring case), course
   name, controls, start and times. Namesakes whose rows differ are fine.
 - If courses have different starts or finishes, name them apart, as in `start 2`.
+
+### An export
+A file that begins with `<?xml` or `<ResultList` is read as a result list in IOF XML 3.0. Export it
+with split times.
+
+    <?xml version="1.0" encoding="UTF-8"?>
+    <ResultList xmlns="http://www.orienteering.org/datastandard/3.0" iofVersion="3.0">
+      <ClassResult>
+        <Class><Name>Long</Name></Class>
+        <PersonResult>
+          <Person><Name><Family>Korhonen</Family><Given>Eero</Given></Name></Person>
+          <Organisation><Name>Kalevan Rasti</Name><ShortName>KR</ShortName></Organisation>
+          <Result>
+            <StartTime>2026-06-13T18:02:00+03:00</StartTime>
+            <Time>536</Time>
+            <Status>MissingPunch</Status>
+            <SplitTime><ControlCode>31</ControlCode><Time>151</Time></SplitTime>
+            <SplitTime status="Missing"><ControlCode>32</ControlCode></SplitTime>
+          </Result>
+        </PersonResult>
+      </ClassResult>
+    </ResultList>
+
+That's Eero's row from the CSV above, with his club. Other elements are ignored.
+
+- A runner's course is named for their class, and in a relay for their leg too, as in `Jukola leg 2`.
+  A relay runner with no club has their team's. A runner with no name is `Unknown`.
+- Their controls are their own SplitTimes, but for `Additional` ones. One that's `Missing` or has no
+  Time is a missing punch, as are zero and repeated times. Fractions of a second are dropped first.
+- Anyone with no Result is left out, as is `DidNotStart`, `DidNotEnter`, `Cancelled` or `Inactive`.
+  `DidNotFinish` means no finish. A `Disqualified` finisher is estimated as usual, but is marked in
+  the table, and ordered with those who skipped controls.
+- **An export can't tell two starts or finishes apart.** They're all `start` and `finish`, so courses
+  that reach one control from different starts are taken to share that leg. For such a race, use a CSV.
+
+A control's clock may be wrong, so a **bad time** is set aside and becomes a missing punch. First goes
+each that's negative, 24 hours or more, or later than the runner's finish. Then go the fewest that
+leave the rest strictly rising, and if there are several ways, all that any of them would set aside.
+Standard error gets a line for each, if that runner's sheet is printed, and the exit code stays 0.
+
+An export is refused, with the line, for malformed XML, a DOCTYPE, another root or version, a Time or
+StartTime that can't be read, a finish that's negative or 24 hours or more, a blank class name or
+control code, a runner with several Results, or a runner who repeats an earlier one as a row would.
 
 ## How it estimates
 A clean leg should take pace × difficulty. Python fits the two in turn with `statistics.median`, and
@@ -102,11 +152,19 @@ These hold whatever Python returns.
   worked out for just those finishers who skipped no controls, by the two-thirds rule.
 - Each split is the difference between two of the runner's own punches, with none between them, and
   the splits cover the run up to its last punch. So a missing punch merges legs and invents nothing.
-- Each punch is read from the cell under its control, and is missing just when that cell is blank,
+- In a CSV, each punch is read from the cell under its control, and is missing just when that cell is blank,
   dashes or zero, or at a control repeats the last punch. Cutting the file into cells, and reading the
   time in a cell, are only tested.
-- A file that's accepted has no time of 24 hours or more, and no repeated row with a punch. That other
-  rows are accepted is only tested.
+- A CSV that's accepted has no time of 24 hours or more. No file that's accepted has a repeated runner
+  with a punch. That other runners are accepted is only tested.
+
+**Bad times**
+- In an export, each control's time is kept as it was read, is an ordinary missing punch, or is listed
+  as set aside. No split begins or ends at one that's listed. Reading the times from the XML is only
+  tested.
+- The times that are kept strictly rise, and none is negative, 24 hours or more, or later than the
+  finish. If a runner's other times already rise, none of them is set aside. Which are set aside when
+  they don't is only tested, against a model that tries every way.
 
 **Estimates**
 - Python is given each runner's real times for single legs: all but those of 0:00, and no others.
@@ -125,6 +183,10 @@ These hold whatever Python returns.
   each within 15 seconds on a 24-hour clock.
 - Every such stretch is found, at its full length, and just once. Both runners need a start time.
 
+**Clubs**
+- A sheet is laid out from estimates and stretches that were worked out from the whole file, whatever
+  `--club` and `--runner` say. Who they choose is only tested.
+
 The proofs stop at the estimates and stretches, before they're printed. They say nothing about
 whether Python's numbers are good ones.
 
@@ -140,6 +202,8 @@ call. An answer that can't be used gives no report, and exit code 1.
   just one or two who join two courses, it may move some, but nobody else is charged. How quick a
   course is on the run-in moves no other leg's expected time, but for a tie that NOTES.md describes.
 - Accuracy. A test fails if any figure in the table above gets much worse.
+- That an export with no bad times or disqualifications gives the same report as its CSV.
 - The rest of reading the file, the exit codes and printing the report. For a relay of 14,000
   runners, a script checks every sheet's splits, losses and totals, every course's table, and the
-  company on 50 of the sheets. The program gets through that relay in 10 to 15 seconds.
+  company on 50 of the sheets. The program gets through that relay in 8 to 15 seconds. As an export of
+  48 MB it takes about 0.6 seconds more, and 300 MB of memory. The script fails if it takes twice as long.
