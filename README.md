@@ -206,4 +206,4 @@ call. An answer that can't be used gives no report, and exit code 1.
 - The rest of reading the file, the exit codes and printing the report. For a relay of 14,000
   runners, a script checks every sheet's splits, losses and totals, every course's table, and the
   company on 50 of the sheets. The program gets through that relay in 8 to 15 seconds. As an export of
-  48 MB it takes about 0.6 seconds more, and 300 MB of memory. The script fails if it takes twice as long.
+  48 MB it takes about a second more, and 350 MB of memory. The script fails if it takes twice as long.

@@ -1,57 +1,101 @@
 // Reads XML into a tree of elements, which is all that an export needs.
-import scan
+import scan { LineIndex, Scanner }
 import unicode
-import xml
+import ./xml_tokens { Fault, Tag }
 
 pub data Element {
-  name: Str,
+  name: Str,  // without its prefix
   line: Size,
-  attributes: List<(Text, Text)>,
+  attributes: Map<Text, Text>,
   text: Text,  // trimmed, and without the text of the elements inside it
   children: List<Element>,
 }
 
-pub data Malformed { line: Size, kind: xml.ErrorKind }
+pub data Malformed { line: Size, kind: Fault }
+
+// `namespaces` has the xmlns attributes of the open elements, from the outermost in.
+type Reader { input: Scanner, lines: LineIndex, namespaces: List<(Text, Text)> = [] }
 
 // Returns the root, with this many levels of elements below it. Deeper ones are checked but left
 // out, and so are those in another namespace than their parent's. A DOCTYPE is refused.
 pub fn parse(text: Str, levels: Size) -> Element {
-  var reader = xml.new_reader(text, xml.Limits { max_depth: Int.max_value(), skip_doctype: false })
-  {
-    _ = reader.next()
-    root = read_element(edit reader, scan.LineIndex(text), levels)
-    _ = reader.next()  // This fails if anything but comments follows the root.
-    root
-  } catch e {
-    fail Malformed { line: e.line, kind: e.kind }
+  var reader = Reader { input: scan.new(text), lines: LineIndex(text) }
+  reader.read_document(levels) catch fault {
+    is_cut_short = fault == :bad_markup and reader.input.is_at_end()
+    line = reader.lines.line_at(reader.input.offset())
+    fail Malformed { line, kind: if is_cut_short { :cut_short } else { fault } }
   }
 }
 
-// Reads the element that has just been opened, up to its end.
-fn read_element(edit reader: xml.Reader, lines: scan.LineIndex, levels: Size) -> Element {
-  name = reader.local_name
-  namespace = reader.uri_id
-  line = lines.line_at(reader.tag_offset())
-  var attributes = List<(Text, Text)>(), text = "", children = List<Element>()
-  for each in reader.attributes() { attributes.push((each.qualified_name, each.value)) }
+fn Reader.read_document(edit self, levels: Size) -> Element {
+  _ = @input.eat_chars_while(xml_tokens.is_allowed)
+  if not @input.is_at_end() { fail Fault.bad_character }
+  @input = scan.new(@input.text)
 
-  while reader.next() is some(event) {
-    match event {
-      :text => text.add(reader.text())
-      :open if levels > 0 and reader.uri_id == namespace =>
-        children.push(read_element(edit reader, lines, levels - 1))
-      :open => _ = reader.inner_text()
-      :close => break
+  xml_tokens.skip_declaration(edit @input)
+  xml_tokens.skip_padding(edit @input)
+  :open(tag) = xml_tokens.next(edit @input) else fail Fault.outside_root
+  root = @read_element(tag, levels)
+  xml_tokens.skip_padding(edit @input)
+  if not @input.is_at_end() { fail Fault.outside_root }
+  root
+}
+
+// Reads the element that this tag has just opened, up to its end.
+fn Reader.read_element(edit self, take tag: Tag, levels: Size) -> Element {
+  outer_count = @namespaces.size
+  for key, value in tag.attributes {
+    if key.starts_with("xmlns") { @namespaces.push((key, value)) }
+  }
+
+  namespace = @namespace_of(tag)
+  var text = "", children = List<Element>()
+  while not tag.is_empty {
+    match xml_tokens.next(edit @input) {
+      :text(part) => text.add(part)
+      :reference(char) => text.push_char(char)
+      :open(child) if levels > 0 and @namespace_of(child) == namespace =>
+        children.push(@read_element(child, levels - 1))
+      :open(child) => @skip_element(child)
+      :close(name) if name == tag.name => break
+      :close(_) => fail Fault.mismatched_tag
     }
   }
 
-  Element { name, line, attributes, text: unicode.trim(text), children }
+  @namespaces.truncate(outer_count)
+  (first, rest) = tag.name.cut(':')
+  Element {
+    name: rest else first,
+    line: @lines.line_at(tag.offset),
+    attributes: tag.attributes,
+    text: unicode.trim(text),
+    children,
+  }
 }
 
-pub fn Element.attribute(self, name: Str) -> Str? {
-  (_, value) = try @attributes.first_where(((key, _)) => key == name)
-  unicode.trim(value)
+// This doesn't recurse, so the element may be nested to any depth.
+fn Reader.skip_element(edit self, tag: Tag) {
+  if tag.is_empty { return }
+  var unclosed: List<Str> = [tag.name]
+  while not unclosed.is_empty() {
+    match xml_tokens.next(edit @input) {
+      :open(inner) => if not inner.is_empty { unclosed.push(inner.name) }
+      :close(name) => if unclosed.pop() != name { fail Fault.mismatched_tag }
+      :text(_) | :reference(_) => {}
+    }
+  }
 }
+
+// A prefix that isn't declared stands for a namespace of its own.
+fn Reader.namespace_of(self, tag: Tag) -> Text {
+  (prefix, rest) = tag.name.cut(':')
+  key = if rest is none { "xmlns" } else { "xmlns:{prefix}" }
+  if tag.attributes.get(key) is some(own) { return own }
+  (_, inherited) = @namespaces.last_where(((declared, _)) => declared == key) else return key
+  inherited
+}
+
+pub fn Element.attribute(self, name: Str) -> Str? { unicode.trim(try @attributes.get(name)) }
 
 pub fn Element.child(self, name: Str) -> read Element? {
   @children.first_where(child => child.name == name)
