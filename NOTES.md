@@ -62,6 +62,7 @@
 - A file that isn't UTF-8 is read as Windows-1252, whatever encoding an export declares.
 - What an export's rules ignore isn't checked: a runner who's left out, an `Additional` SplitTime, and
   the Time of a `Missing` one or of a `DidNotFinish`. A blank class name is refused even with no runners.
+- An export's root may be in any XML namespace. An element in a different one is ignored.
 - An export's Time is a decimal number, which may have an exponent. -0.5 is zero, so it's a missing
   punch. A StartTime needs a date, and a time with seconds before 24:00:00. Its zone is ignored.
 - A time that repeats a bad one is an ordinary missing punch, so only the first is reported. A runner
