@@ -1,8 +1,9 @@
 # Notes
 
 ## Open questions
-- Is an empty `<Time/>` in an export "no Time", or one that can't be read? It's taken as no Time, like a
-  CSV's blank cell. An empty StartTime or Leg, or an Organisation with no name, counts as absent too.
+- What's the counted time of a finisher with no punch at one end of a void leg? Their time on it wasn't
+  recorded, and rule 2 forbids making one up. So they get none: the table shows `?`, the sheet says
+  why, and they follow those who have one. The organizers may well give them an official time.
 
 ## Rules that must always hold
 1. Any clean time that I'm shown adds up with my losses to my recorded time, to the second. I'm shown
@@ -23,6 +24,11 @@
 10. An export with no bad times or disqualifications gives the same report as that race in a CSV.
 11. Every split that I'm shown is between two of my own recorded times, and neither was set aside.
 12. My sheet is the same with or without `--club`.
+13. Voiding a leg changes none of my splits, expected times or losses, nor my pace, clean time or
+    company.
+14. Without `--void`, a report has no counted times or void remarks, and is ordered by recorded time.
+15. Any counted time that I'm shown is my recorded time less my time on the void legs, each time that I
+    ran one. Nothing comes off that was estimated, or that I spent on another leg.
 
 ## Other rules
 - A leg's finisher is someone who finished the race, and punched both ends of the leg.
@@ -62,6 +68,8 @@
 - A file that isn't UTF-8 is read as Windows-1252, whatever encoding an export declares.
 - What an export's rules ignore isn't checked: a runner who's left out, an `Additional` SplitTime, and
   the Time of a `Missing` one or of a `DidNotFinish`. A blank class name is refused even with no runners.
+- In an export, an empty Time is no Time, like a CSV's blank cell. An empty StartTime or Leg, or an
+  Organisation with no name, counts as absent too.
 - An export's root may be in any XML namespace. An element in a different one is ignored.
 - An export's Time is a decimal number, which may have an exponent. -0.5 is zero, so it's a missing
   punch. A StartTime needs a date, and a time with seconds before 24:00:00. Its zone is ignored.
@@ -73,3 +81,10 @@
 - A relay runner with no club of their own is in each of their team's clubs.
 - With `--club`, the tables keep the order that they have in the full report. With `--runner` too,
   there are no tables.
+- A merged split comes off whole if all of its legs are void. If only some are, its remarks begin with
+  "void in part", and its runner has no counted time.
+- Finishers with no counted time are in order of their recorded times. They still come before anyone
+  who skipped controls or was disqualified, unless they're one of those too.
+- `--void` looks for its leg in the whole file, whatever `--club` and `--runner` say. A course with no
+  runners doesn't count, nor does a runner who's left out of an export. A merged split isn't a leg.
+- A code may have a hyphen in it. If two legs then have the same name on a sheet, `--void` voids both.
