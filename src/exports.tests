@@ -125,6 +125,13 @@ test "a name is made of the parts that aren't blank" {
   expect all.map(run => run.name) == ["Aino", "Aho", "Unknown", "Unknown"]
 }
 
+test "an empty Time or StartTime counts as absent" {
+  empty = each("<Time/>", "<Time> </Time>")
+  ran = outcome("31=130 32=300", "585", extra: "<StartTime/>")
+  expect run_of(ran.replace("<Time>130</Time>", empty)) == run_of(outcome("31=- 32=300", "585"))
+  expect run_of(ran.replace("<Time>585</Time>", empty)) == run_of(outcome("31=130 32=300", ""))
+}
+
 test "other elements are ignored, whatever is in them" {
   decoys = "<Name>X</Name><Time>x</Time><Status>Inactive</Status>{outcome("9=9", "9")}"
   plain = solo(outcome("31=130", "585"))
