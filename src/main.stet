@@ -1,4 +1,4 @@
-// minutes [--runner NAME] [--club NAME] [--min-finishers N] [FILE]
+// minutes [--runner NAME] [--club NAME] [--void LEG]... [--min-finishers N] [FILE]
 //
 // Reads an orienteering race's results, and prints where each runner lost time.
 import cli
@@ -10,12 +10,14 @@ import ./packs
 import ./report
 import ./results
 import ./runs { Run }
+import ./voids
 
 // Estimates the time that each orienteer lost to mistakes, from a CSV or an IOF XML 3.0 export.
 data Options {
   file: cli.File?,                  // the results, or standard input if it's left out
   runner: Text?,                    // print only this runner's sheet
   club: Text?,                      // print only this club's runners
+  void: List<Text>,                 // take this leg, such as 32-33, off each finisher's time
   min_finishers: MinFinishers = 5,  // the finishers that a leg needs for an estimate
 }
 
@@ -26,6 +28,7 @@ Options is cli.Cli {
   file as "FILE",
   runner as "--runner NAME",
   club as "--club NAME",
+  void as "--void LEG",
   min_finishers as "--min-finishers N"
 }
 
@@ -42,7 +45,7 @@ fn run(options: Options) {
   }
 
   // **A sheet is made from the whole race, whoever else is chosen.**
-  claim before report.runner_sheet(estimate, company, everyone) {
+  claim before report.runner_sheet(estimate, company, everyone, _) {
     last results.parse returned parsed
       and everyone == parsed
       and last estimates.for_race returned estimated
@@ -66,6 +69,11 @@ fn run(options: Options) {
   }
 
   chosen = chosen_runners(race, options.runner, options.club)
+  voided = voids.named(options.void, race) catch e {
+    legs = e.names.map(name => "\"{name}\"").join(" or ")
+    fail Failure { exit_code: bad_argument, message: "no runner's course has the leg {legs}" }
+  }
+
   all = estimates.for_race(race, options.min_finishers) catch e {
     fail Failure { exit_code: bad_results, message: "the times couldn't be fitted: {e.message}" }
   }
@@ -79,7 +87,7 @@ fn run(options: Options) {
     if options.runner is none { print(report.overview(all, chosen) + "\n") }
     for index, runner in chosen {
       if index > 0 { print("\n") }
-      print(report.runner_sheet(all[runner], packs.stretches(race, visits, runner), race))
+      print(report.runner_sheet(all[runner], packs.stretches(race, visits, runner), race, voided))
     }
   }) catch e {
     fail Failure { exit_code: incomplete, message: "the output is incomplete: {e}" }

@@ -828,3 +828,114 @@ test "a club that nobody matches is named" with scenarios {
     }
   })
 }
+
+// Aino loses time from 32 to 33, and Onni from 31 to 32.
+const club_night = """
+  Long,start,31,32,33,34,finish
+  Aino Virtanen,18:00:00,1:40,5:00,12:00,17:00,17:40
+  Eero Korhonen,18:02:00,1:50,5:30,8:15,13:45,14:29
+  Sanni Laine,18:05:00,2:00,6:00,9:00,15:00,15:48
+  Onni Nieminen,18:10:00,2:10,8:30,11:45,18:15,19:07
+  Helmi Koski,18:15:00,2:20,7:00,10:30,17:30,18:26
+  """
+
+// The same race, in which Eero is disqualified and Helmi is in another club.
+fn exported_club_night() -> Text {
+  runners = [
+    ("Aino Virtanen", rasti, "18:00:00", "31=100 32=300 33=720 34=1020", "1060", "OK"),
+    ("Eero Korhonen", rasti, "18:02:00", "31=110 32=330 33=495 34=825", "869", "Disqualified"),
+    ("Sanni Laine", rasti, "18:05:00", "31=120 32=360 33=540 34=900", "948", "OK"),
+    ("Onni Nieminen", rasti, "18:10:00", "31=130 32=510 33=705 34=1095", "1147", "OK"),
+    ("Helmi Koski", pyrinto, "18:15:00", "31=140 32=420 33=630 34=1050", "1106", "OK"),
+  ].map(((name, organisation, start, splits, finish, status)) => {
+    person(name, organisation + outcome(splits, finish, status, start_time(start)))
+  })
+
+  export([class("Long", runners)])
+}
+
+test "an empty Time is a missing punch on the sheet" with scenarios {
+  with_tool(() => {
+    input = exported_club_night().replace("<Time>360</Time>", "<Time/>")
+    expect printed(`--runner "Sanni Laine" --min-finishers 4`, input) == """
+      Sanni Laine (Long)
+      Recorded 15:48 = clean run 15:48 + lost 0:00
+      Pace: 1% more time per leg than a typical finisher
+      Leg  Controls   Time  Expected  Lost
+        1  start-31   2:00      2:00
+      2-3  31-33      7:00      7:00        no punch at 32
+        4  33-34      6:00      6:00
+        5  34-finish  0:48      0:48
+      """
+  })
+}
+
+test "a sheet takes off each void leg once, however it's named" with scenarios {
+  with_tool(() => {
+    args = `--void START-31 --void 34-finish --void start-31 --runner "Onni Nieminen"`
+    expect printed(args, club_night) == """
+      Onni Nieminen (Long)
+      Recorded 19:07 = clean run 17:07 + lost 2:00
+      Counted 16:05 = recorded 19:07 - void 3:02
+      Pace: 9% more time per leg than a typical finisher
+      Leg  Controls   Time  Expected  Lost
+        1  start-31   2:10      2:10        void
+        2  31-32      6:20      4:20  2:00
+        3  32-33      3:15      3:15
+        4  33-34      6:30      6:30
+        5  34-finish  0:52      0:52        void
+      """
+  })
+}
+
+test "a void leg with a missing punch is never given a time" with scenarios {
+  with_tool(() => {
+    input = "{trio}\nX,,3:20,-,12:20,15:40,16:20"
+    expect printed("--min-finishers 3 --runner X --void {each("31-32", "32-33")}", input) == """
+      X (A)
+      Recorded 16:20 = clean run 16:20 + lost 0:00
+      Counted time unknown: a void leg has a missing punch
+      Pace: the same as a typical finisher's
+      Leg  Controls    Time  Expected  Lost
+        1  start-31    3:20      3:20
+      2-3  31-33       9:00      9:00        void in part; no punch at 32
+        4  33-100      3:20      3:20
+        5  100-finish  0:40      0:40
+      """
+
+    both = printed("--min-finishers 3 --runner X --void 31-32 --void 32-33", input).lines()
+    expect both[2] == "Counted 7:20 = recorded 16:20 - void 9:00"
+    expect both[6] == "2-3  31-33       9:00      9:00        void; no punch at 32"
+  })
+}
+
+test "a time that was set aside isn't used for a void leg" with scenarios {
+  with_tool(() => {
+    input = exported_club_night().replace("<Time>360</Time>", "<Time>9999</Time>")
+    result = run_command(`--void 32-33 --runner "Sanni Laine"`, input: input)
+    expect result.exit_code == 0 and result.stderr.contains("the time at 32 can't be trusted")
+    expect result.stdout.lines()[2] == "Counted time unknown: a void leg has a missing punch"
+  })
+}
+
+test "a leg that's on no runner's course is named as it was given" with scenarios {
+  with_tool(() => {
+    expect run_command("--void 33-32", input: club_night) == CommandResult {
+      exit_code: 2,
+      stderr: "minutes: no runner's course has the leg \"33-32\"\n",
+    }
+
+    input = "{club_night}\nUnused,start,50,finish"
+    expect run_command("--void START-50 --void 32-33 --void 31-33 --void 31-33", input: input)
+      == CommandResult {
+        exit_code: 2,
+        stderr: "minutes: no runner's course has the leg \"START-50\" or \"31-33\"\n",
+      }
+  })
+}
+
+test "a void leg may be on only the courses of runners who aren't printed" with scenarios {
+  with_tool(() => {
+    expect printed("--runner Aino --void 33-50", race) == printed("--runner Aino", race)
+  })
+}

@@ -5,6 +5,7 @@ import ./estimates { Estimate, JudgedSplit }
 import ./packs { Stretch }
 import ./runs { Course, Run }
 import ./times
+import ./voids { Voids }
 
 // After a mass start, a runner can have hundreds of companions.
 const max_names = 4
@@ -57,12 +58,13 @@ fn overview_row(estimate: Estimate) -> List<Text> {
   row + [remarks.join("; ")]
 }
 
-pub fn runner_sheet(estimate: Estimate, stretches: [Stretch], race: [Run]) -> Text {
+pub fn runner_sheet(estimate: Estimate, stretches: [Stretch], race: [Run], voids: Voids) -> Text {
   run = estimate.run
   var rows: List<List<Text>> = [["Leg", "Controls", "Time", "Expected", "Lost"]]
-  for judged in estimate.splits { rows.push(split_row(run.course, judged)) }
+  for judged in estimate.splits { rows.push(split_row(run.course, judged, voids)) }
 
   var sheet = line("{run.name} ({run.course.name})") + line(total(estimate))
+  if counted_total(run, voids) is some(sum) { sheet.add(line(sum)) }
   if estimate.pace is some(pace) { sheet.add(line("Pace: {describe_pace(pace)}")) }
   if not estimate.splits.is_empty() {
     sheet.add(unicode.format_table(rows, [:right, :left, :right, :right, :right]))
@@ -96,6 +98,16 @@ fn total(estimate: Estimate) -> Text {
   "{sum} = clean run {times.format(clean)} + lost {times.format(estimate.lost)}{caveat}"
 }
 
+// Only a finisher whose course has a void leg gets this line.
+fn counted_total(run: Run, voids: Voids) -> Text? {
+  if not voids.has_leg_of(run.course) { return none }
+  recorded = try run.recorded_time()
+  counted =
+    voids.counted_time(run) else return "Counted time unknown: a void leg has a missing punch"
+  void = times.format(recorded - counted)
+  "Counted {times.format(counted)} = recorded {times.format(recorded)} - void {void}"
+}
+
 fn unjudged_count(estimate: Estimate) -> Size {
   estimate.splits.count(judged => judged.verdict is not :expected(_))
 }
@@ -108,9 +120,15 @@ fn describe_pace(pace: F64) -> Text {
   "{percent}% {if pace > 1.0 { "more" } else { "less" }} time per leg than a typical finisher"
 }
 
-fn split_row(course: Course, judged: JudgedSplit) -> List<Text> {
+fn split_row(course: Course, judged: JudgedSplit, voids: Voids) -> List<Text> {
   split = judged.split
   var expected = "?", lost = "?", remarks = List<Text>()
+  match voids.share_of(course, split) {
+    :no_legs => {}
+    :some_legs => remarks.push("void in part")
+    :all_legs => remarks.push("void")
+  }
+
   if split.is_merged() {
     remarks.push("no punch at {course.controls[split.from + 1..split.to].join(", ")}")
   }

@@ -2,11 +2,38 @@
 // were recorded, and the estimates know nothing of it.
 must only panic explicitly
 
+import unicode
 import ./runs { Course, Leg, Run, Split }
 import ./times { Seconds }
 
 // The void legs of the whole race.
 pub data Voids { legs: Set<Leg> = Set() }
+
+// No runner's course has the legs with these names, which are as the user gave them.
+pub data UnknownLegs { names: List<Text> }
+
+// Finds the legs that a sheet would call by these names, such as "32-33". A code may have a hyphen
+// of its own, so a name is matched whole.
+pub fn named(names: [Text], race: [Run]) -> Voids {
+  if names.is_empty() { return Voids {} }
+
+  var all = Set<Leg>()
+  for run in race {
+    for position in 0..run.course.controls.size - 1 { all.add(run.course.leg(position)) }
+  }
+
+  by_name = all.keys().group_by(leg => unicode.name_key("{leg.origin}-{leg.target}"))
+  var legs = Set<Leg>(), unknown = List<Text>()
+  for name in names {
+    match by_name.get(unicode.name_key(name)) {
+      some(found) => legs.extend(found)
+      none => _ = unknown.push_unique(name)
+    }
+  }
+
+  if not unknown.is_empty() { fail UnknownLegs { names: unknown } }
+  Voids { legs }
+}
 
 // How many of a split's legs are void. Only a merged split can be partly void.
 pub type Share = no_legs | some_legs | all_legs

@@ -42,6 +42,23 @@ test "a merged split isn't the leg that joins its two ends" {
   expect not voiding("31-33").has_leg_of(run_missing([2]).course)
 }
 
+test "a leg is named by its two codes in any case, on anyone's course" {
+  race = [samples.run("31 3ä", [60; 3]), samples.run("40", [60; 2], missed: [1, 2])]
+  expect named(["31-3Ä", "START-40", "31-3ä"], race) == voiding("31-3ä start-40")
+  expect named([], race) == Voids {}
+}
+
+test "a name that isn't a leg of any course is refused" {
+  name: Text = each("32-31", "31-33", "31-32-33", "31", "31-", "-", "")
+  expect named(["31-32", name], [run_missing([2])]) fails UnknownLegs { names: [name] }
+}
+
+test "a code may have a hyphen" {
+  run = samples.run("a-1 b a 1-b", [1, 2, 4, 8, 16])
+  expect named(["start-a-1"], [run]).counted_time(run) == 30
+  expect named(["a-1-b"], [run]).counted_time(run) == 21
+}
+
 // With so few codes, a course often has a leg twice.
 type Code = Int where 1 <= it <= 3
 data Visit { code: Code, seconds: u8, is_missed: Bool }
