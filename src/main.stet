@@ -84,7 +84,7 @@ fn run(options: Options) {
 
   visits = packs.Visits(race)
   io.with_stdout(print => {
-    if options.runner is none { print(report.overview(all, chosen) + "\n") }
+    if options.runner is none { print(report.overview(all, chosen, voided) + "\n") }
     for index, runner in chosen {
       if index > 0 { print("\n") }
       print(report.runner_sheet(all[runner], packs.stretches(race, visits, runner), race, voided))

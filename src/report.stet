@@ -10,9 +10,13 @@ import ./voids { Voids }
 // After a mass start, a runner can have hundreds of companions.
 const max_names = 4
 
+// With --void, a table has this column just after Recorded.
+const counted_column = 2
+
 // Returns a table of the chosen runners on each course, with its finishers in order of their
-// recorded times. Those who skipped controls or were disqualified follow the other finishers.
-pub fn overview(all: [Estimate], chosen: [Size]) -> Text {
+// counted times, which are their recorded times if no leg is void. Those who skipped controls or
+// were disqualified follow the other finishers.
+pub fn overview(all: [Estimate], chosen: [Size], voids: Voids) -> Text {
   // The whole race sets the order of the tables.
   var by_course = Map.of(all, estimate => (estimate.run.course.name, List<Size>()))
   for runner in chosen {
@@ -23,19 +27,38 @@ pub fn overview(all: [Estimate], chosen: [Size]) -> Text {
   for name, runners in by_course {
     if runners.is_empty() { continue }
     var rows: List<List<Text>> = [["Course {name}", "Recorded", "Lost", "Clean"]]
-    for runner in runners.sorted_by(runner => finishing_order(all[runner])) {
-      rows.push(overview_row(all[runner]))
+    var alignments: List<unicode.Align> = [:left, :right, :right, :right]
+    if not voids.legs.is_empty() {
+      rows[0].insert(counted_column, "Counted")
+      alignments.insert(counted_column, :right)
     }
 
-    tables.push(unicode.format_table(rows, [:left, :right, :right, :right]))
+    for runner in runners.sorted_by(runner => finishing_order(all[runner], voids)) {
+      var row = overview_row(all[runner])
+      if not voids.legs.is_empty() {
+        row.insert(counted_column, counted_cell(all[runner].run, voids))
+      }
+
+      rows.push(row)
+    }
+
+    tables.push(unicode.format_table(rows, alignments))
   }
 
   tables.join("\n")
 }
 
-fn finishing_order(estimate: Estimate) -> (Bool, Bool, Int) {
-  time = estimate.run.recorded_time() else return (true, false, 0)
-  (false, estimate.has_skipped_controls() or estimate.run.details.is_disqualified, time)
+// An unknown counted time can't be compared with a known one, so it comes after them all.
+fn finishing_order(estimate: Estimate, voids: Voids) -> (Bool, Bool, Bool, Int) {
+  recorded = estimate.run.recorded_time() else return (true, false, false, 0)
+  is_unplaced = estimate.has_skipped_controls() or estimate.run.details.is_disqualified
+  counted = voids.counted_time(estimate.run)
+  (false, is_unplaced, counted is none, counted else recorded)
+}
+
+fn counted_cell(run: Run, voids: Voids) -> Text {
+  if not run.is_finished() { return "" }
+  times.format(voids.counted_time(run) else return "?")
 }
 
 fn overview_row(estimate: Estimate) -> List<Text> {
