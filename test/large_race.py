@@ -1,7 +1,8 @@
 #!/usr/bin/env python3
 """Runs the built program on a relay as large as Jukola, and checks its report against the input.
 
-The same race as an export has to give the same report, in at most twice the time.
+The same race as an export has to give the same report, in at most twice the time. With
+--void, it has to have the right counted times, and otherwise the same sheets.
 """
 import os
 import random
@@ -13,6 +14,9 @@ from concurrent.futures import ThreadPoolExecutor
 
 TEAMS, STAGES, CONTROLS = 2000, 7, 24
 rng = random.Random(1)
+
+# These are a first leg, two legs in a row, one of three forks, and a run-in that some runners skip.
+VOID = ["start-100", "204-205", "205-206", "301-302a", "423-finish"]
 
 # `punches` leaves out the start, and has None for a missing one.
 Runner = namedtuple("Runner", "name stage course start punches")
@@ -88,9 +92,9 @@ def export_lines(runners):
     yield from ["</ClassResult>", "</ResultList>"]
 
 
-def timed_report(path):
+def timed_report(args):
     began = time.monotonic()
-    done = subprocess.run([os.environ["PROGRAM"], path], capture_output=True, text=True)
+    done = subprocess.run([os.environ["PROGRAM"], *args], capture_output=True, text=True)
     assert (done.returncode, done.stderr) == (0, ""), done.stderr
     return done.stdout, time.monotonic() - began
 
@@ -124,15 +128,44 @@ def check_sheet(sheet, punches):
     return list(totals.group(1, 3, 2)) + (["missing punch"] if None in punches else [])
 
 
-def check_table(table, runners, totals_of):
+def check_table(table, runners, totals_of, void_of=lambda runner: 0):
     """A course's table has each of its runners, in finishing order, with the times from their sheet."""
 
     def order(runner):
-        return runner.punches[-1] is None, "skipped controls" in totals_of[runner.name], runner.punches[-1] or 0
+        if runner.punches[-1] is None:
+            return (True,)
+        void = void_of(runner)
+        return False, "skipped controls" in totals_of[runner.name], void is None, runner.punches[-1] - (void or 0)
 
     expected = [[runner.name, *totals_of[runner.name]] for runner in sorted(runners, key=order)]
     assert table.count("skipped controls") >= TEAMS // 100
     assert [re.split("  +", row) for row in table.splitlines()[1:]] == expected, table[:200]
+
+
+def void_time(runner):
+    """Takes each stretch of void legs from the punches at its ends. Returns None if one is missing."""
+    punches = [0, *runner.punches]
+    marks = "".join("x" if f"{a}-{b}" in VOID else " " for a, b in zip(runner.course, runner.course[1:]))
+    ends = [(punches[streak.start()], punches[streak.end()]) for streak in re.finditer("x+", marks)]
+    return None if any(None in pair for pair in ends) else sum(last - first for first, last in ends)
+
+
+def check_voided_sheet(voided, sheet, runner):
+    """Returns the runner's cell in the Counted column, as a list that's empty if they did not finish."""
+    lines, recorded, void = voided.splitlines(), runner.punches[-1], void_time(runner)
+    if recorded is None:
+        cell = []
+    elif void is None:
+        assert lines.pop(2) == "Counted time unknown: a void leg has a missing punch", voided
+        cell = ["?"]
+    elif void == 0:  # In this race, every leg takes some time.
+        cell = [lines[1].split()[1].rstrip(",")]
+    else:
+        sums = re.fullmatch(r"Counted (\S+) = recorded (\S+) - void (\S+)", lines.pop(2)).groups()
+        assert list(map(seconds_of, sums)) == [recorded - void, recorded, void], voided
+        cell = [sums[0]]
+    assert [re.sub("void( in part)?; | +void$", "", line) for line in lines] == sheet.splitlines(), voided
+    return cell
 
 
 def is_together(runner, other, position):
@@ -168,8 +201,9 @@ with open("race.xml", "w") as file:
     file.write("\r\n".join(export_lines(runners)))
 
 # They run side by side, so that a busy machine slows both alike.
+commands = [["race.csv"], ["race.xml"], ["race.csv", *(f"--void={leg}" for leg in VOID)]]
 with ThreadPoolExecutor() as pool:
-    (report, csv_seconds), (export_report, export_seconds) = pool.map(timed_report, ["race.csv", "race.xml"])
+    (report, csv_seconds), (export_report, export_seconds), (voided_report, _) = pool.map(timed_report, commands)
 assert export_report == report
 assert export_seconds <= 2 * csv_seconds, (export_seconds, csv_seconds)
 
@@ -184,6 +218,15 @@ for sheet, runner in zip(sheets, runners):
 
 for stage, table in enumerate(tables, 1):
     check_table(table, [runner for runner in runners if runner.stage == stage], totals_of)
+
+voided_sections, voided_totals_of = voided_report.split("\n\n"), {}
+assert len(voided_sections) == len(sections)
+for voided, sheet, runner in zip(voided_sections[STAGES:], sheets, runners):
+    recorded, *rest = totals_of[runner.name]
+    voided_totals_of[runner.name] = [recorded, *check_voided_sheet(voided, sheet, runner), *rest]
+
+for stage, table in enumerate(voided_sections[:STAGES], 1):
+    check_table(table, [runner for runner in runners if runner.stage == stage], voided_totals_of, void_time)
 
 # Comparing every pair would take minutes, so this takes a sample from all the stages.
 company_count = 0
