@@ -44,7 +44,7 @@ fn run(options: Options) {
     least == options.min_finishers and last results.parse returned parsed and asked == parsed
   }
 
-  // **A sheet is made from the whole race, whoever else is chosen.**
+  // **A sheet is made from the whole race, whoever else is chosen and whatever is void.**
   claim before report.runner_sheet(estimate, company, everyone, _) {
     last results.parse returned parsed
       and everyone == parsed
@@ -54,6 +54,22 @@ fn run(options: Options) {
       and company == found
       and runner < estimated.size
       and identical(estimate, estimated[runner])
+  }
+
+  // The tables have the same estimates, and the same legs are void for everyone.
+  claim before voids.named(names, searched) {
+    names == options.void and last results.parse returned parsed and searched == parsed
+  }
+
+  claim before report.overview(shown, _, void_legs) {
+    last estimates.for_race returned estimated
+      and identical(shown, estimated)
+      and last voids.named returned found
+      and identical(void_legs, found)
+  }
+
+  claim before report.runner_sheet(_, _, _, void_legs) {
+    last voids.named returned found and identical(void_legs, found)
   }
 
   input = io.reader_or_stdin(options.file?.path()).read_all() catch e {
