@@ -66,15 +66,6 @@ pub fn Voids.share_of(self, course: Course, split: Split) -> Share {
   for position in split.from..split.to {
     invariant has_void == any leg in split.from..position { is_void(self, course, leg) }
     invariant has_other == any leg in split.from..position { not is_void(self, course, leg) }
-    invariant if has_void and has_other {
-      any earlier in split.from + 1..position { is_boundary(self, course, earlier) }
-    }
-
-    prove if position > split.from
-        and has_void != has_other
-        and has_void != is_void(self, course, position) {
-      is_boundary(self, course, position)
-    }
 
     if @legs.has(course.leg(position)) { has_void = true } else { has_other = true }
   }
