@@ -31,7 +31,21 @@ It takes the club's name or short name, in any case, and needs an export, since 
 With `--runner` too, both have to match.
 
 It exits with 1 if the results are malformed or can't be fitted, 2 for a bad argument, an unreadable
-file or a runner or club that nobody matches, and 3 if the output couldn't be written.
+file, a runner or club that nobody matches or a void leg that's on nobody's course, and 3 if the
+output couldn't be written.
+
+## Voiding a leg
+`--void 32-33` takes a leg off every finisher's time, as organizers do when a control was misplaced.
+Name it as a sheet does, in any case, and repeat the option for more legs. What's left is the runner's
+**counted time**. A leg that they ran twice comes off both times.
+
+Each table gets a `Counted` column, which orders its rows in place of `Recorded`. A sheet marks each
+void leg, and a finisher whose course has one gets this line. The estimates and company don't change.
+
+    Counted 24:07 = recorded 30:58 - void 6:51
+
+If a punch is missing where a void leg meets one that counts, there's no telling how long the void leg
+took. That runner's counted time is `?`, and they follow those who have one.
 
 ## The results file
 It's a CSV or a timing program's export. With no file named, it's read from standard input.
@@ -187,8 +201,16 @@ These hold whatever Python returns.
 - A sheet is laid out from estimates and stretches that were worked out from the whole file, whatever
   `--club` and `--runner` say. Who they choose is only tested.
 
-The proofs stop at the estimates and stretches, before they're printed. They say nothing about
-whether Python's numbers are good ones.
+**Void legs**
+- A counted time is the recorded time less the time on void legs, each time that one was run. That
+  holds whenever the runner really passed any controls that they didn't punch. It's never more than
+  the recorded time, and is the same on a course with no void leg.
+- Every finisher has one, unless a punch is missing where a void leg meets one that counts.
+- The tables and sheets are laid out from estimates and stretches that `--void` has no part in, and
+  from one set of void legs. Finding those legs by their names is only tested.
+
+The proofs stop at the estimates, stretches and counted times, before they're printed. They say
+nothing about whether Python's numbers are good ones.
 
 ## What's checked as it runs
 That Python's answer is well formed, with numbers that are positive and finite, is checked on every
@@ -205,5 +227,6 @@ call. An answer that can't be used gives no report, and exit code 1.
 - That an export with no bad times or disqualifications gives the same report as its CSV.
 - The rest of reading the file, the exit codes and printing the report. For a relay of 14,000
   runners, a script checks every sheet's splits, losses and totals, every course's table, and the
-  company on 50 of the sheets. The program gets through that relay in 8 to 15 seconds. As an export of
-  48 MB it takes about a second more, and 350 MB of memory. The script fails if it takes twice as long.
+  company on 50 of the sheets. It checks the sheets and tables again with five legs void. The program
+  gets through that relay in 8 to 15 seconds. As an export of 48 MB it takes about a second more, and
+  350 MB of memory. The script fails if it takes twice as long.
