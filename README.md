@@ -159,34 +159,34 @@ Other races can do worse: a separate set of made-up ones, tried on an earlier fi
 found with 5 runners on a course, and 89% with 10. With a handful of runners, take the losses as rough.
 
 ## What's proved
-These hold whatever Python returns.
+These hold whatever Python returns, but don't say that its numbers are good ones. They're about what
+the program works out. Reading the file's text, ordering the tables and printing are only tested.
 
 **Times**
-- A finisher's clean time and losses add up to their recorded time, to the second. A clean time is
-  worked out for just those finishers who skipped no controls, by the two-thirds rule.
+- A finisher's clean time and losses add up to their recorded time, to the second.
+- A clean time is worked out for every finisher, unless a merged split took less than two thirds of its
+  expected time. So someone who cut the course short may still get one, if that split has no estimate.
 - Each split is the difference between two of the runner's own punches, with none between them, and
   the splits cover the run up to its last punch. So a missing punch merges legs and invents nothing.
-- In a CSV, each punch is read from the cell under its control, and is missing just when that cell is blank,
-  dashes or zero, or at a control repeats the last punch. Cutting the file into cells, and reading the
-  time in a cell, are only tested.
-- A CSV that's accepted has no time of 24 hours or more. No file that's accepted has a repeated runner
-  with a punch. That other runners are accepted is only tested.
+- In a CSV, each punch comes from the cell under its control. It's missing just when that cell is blank,
+  dashes or zero, or when a control's time repeats the last punch.
+- A CSV that's accepted has no time of 24 hours or more. No file that's accepted has a runner with a
+  punch who exactly repeats an earlier one. That good files are accepted is only tested.
 
 **Bad times**
 - In an export, each control's time is kept as it was read, is an ordinary missing punch, or is listed
-  as set aside. No split begins or ends at one that's listed. Reading the times from the XML is only
-  tested.
-- The times that are kept strictly rise, and none is negative, 24 hours or more, or later than the
-  finish. If a runner's other times already rise, none of them is set aside. Which are set aside when
-  they don't is only tested, against a model that tries every way.
+  as set aside. No split begins or ends at one that's listed.
+- The control times that are kept strictly rise, and none is negative, 24 hours or more, or later than
+  the finish. If the times within those limits already rise, they're all kept. That's proved of the
+  step that chooses them, but it's only tested that a runner gets exactly the times that it chose.
+- Which times go when some are out of order is only tested, against a model that tries every way.
 
 **Estimates**
-- Python is given each runner's real times for single legs: all but those of 0:00, and no others.
+- Python is given every split that covers one leg and took more than 0:00, and no other times.
 - A split has an expected time or a loss only if each of its legs had enough finishers. It's marked
   "too few finishers" just when one of them didn't.
-- If they all did, it does get an expected time, as long as Python gave each of them a difficulty and the
-  runner a pace. That time is the runner's own pace times the sum of those difficulties, rounded to
-  a second.
+- A split with enough finishers gets an expected time if Python gave the runner a pace, and each of
+  its legs a difficulty. It's that pace times the sum of those difficulties, rounded to a second.
 - A loss follows the 15-second and 15% rule, and is never negative or longer than its split.
 - Python's answer is refused if it has fewer or more paces than there are runners, or makes an
   expected time too large to hold (over 4 billion seconds). No other well-formed answer is refused,
@@ -198,19 +198,16 @@ These hold whatever Python returns.
 - Every such stretch is found, at its full length, and just once. Both runners need a start time.
 
 **Clubs**
-- A sheet is laid out from estimates and stretches that were worked out from the whole file, whatever
-  `--club` and `--runner` say. Who they choose is only tested.
+- A sheet's estimates and company are worked out from the whole file, whatever `--club` and `--runner`
+  say. Which runners those options pick is only tested.
 
 **Void legs**
-- A counted time is the recorded time less the time on void legs, each time that one was run. That
-  holds whenever the runner really passed any controls that they didn't punch. It's never more than
-  the recorded time, and is the same on a course with no void leg.
+- A counted time is the recorded time less the time on void legs, each time that one was run. It never
+  rests on a guess at when the runner passed a control that they didn't punch.
+- It's never more than the recorded time, and equals it on a course with no void leg.
 - Every finisher has one, unless a punch is missing where a void leg meets one that counts.
-- The tables and sheets are laid out from estimates and stretches that `--void` has no part in, and
-  from one set of void legs. Finding those legs by their names is only tested.
-
-The proofs stop at the estimates, stretches and counted times, before they're printed. They say
-nothing about whether Python's numbers are good ones.
+- `--void` has no part in working out the estimates or company, and the tables and sheets are all given
+  the same void legs. Finding those legs by their names is only tested.
 
 ## What's checked as it runs
 That Python's answer is well formed, with numbers that are positive and finite, is checked on every
