@@ -37,7 +37,7 @@ test "the report opens with a table for each course" with scenarios {
       Veikko          16:00  0:00  16:00  missing punch
       Aino            17:00  2:00  15:00
       Helmi           18:45  0:00  18:45
-      Ilmari          20:00     ?      ?
+      Ilmari          20:00     ?      ?  missing punch
       Sanni               -               did not finish
       """
     expect section("Course Short").ends_with("12:00  0:30  11:30  no estimate for 2 splits")
@@ -661,7 +661,7 @@ test "a disqualified finisher is marked, and is ordered with those who skipped c
       Z              14:04  1:00  13:04  disqualified
       W              14:58               disqualified; skipped controls
       X              14:59               skipped controls
-      Y              15:00     ?      ?  disqualified
+      Y              15:00     ?      ?  disqualified; missing punch
       V                  -               did not finish
       """
     expect sheets
@@ -1253,5 +1253,125 @@ test "voiding a leg changes nothing else on a sheet" with scenarios {
     leg = each("start-31", "31-32", "32-33", "33-100", "100-finish")
     expect sheets_but_for_voids(printed("--min-finishers 3 --void {leg}", two_clubs()))
       == sheets_but_for_voids(printed("--min-finishers 3", two_clubs()))
+  })
+}
+
+// Repeats a row or a sheet for five runners, with each one's number in place of the #.
+fn five(text: Str, separator: Str = "\n") -> Text {
+  List.filled_by(5, index => text.replace("#", "{index + 1}")).join(separator)
+}
+
+test "someone who gave up and walked to the finish doesn't head the table" with scenarios {
+  with_tool(() => {
+    input = """
+      Long,start,31,32,33,34,100,finish
+      {five("L#,,3:00,8:00,12:00,18:00,20:00,20:30")}
+      Pekka,,3:00,8:00,-,-,-,15:00
+      Cutter,,3:00,8:00,12:00,-,14:00,14:30
+      Ilmari,,3:00,8:00,12:00,-,-,-
+      """
+    clean_sheet = """
+      L# (Long)
+      Recorded 20:30 = clean run 20:30 + lost 0:00
+      Pace: the same as a typical finisher's
+      Leg  Controls    Time  Expected  Lost
+        1  start-31    3:00      3:00
+        2  31-32       5:00      5:00
+        3  32-33       4:00      4:00
+        4  33-34       6:00      6:00
+        5  34-100      2:00      2:00
+        6  100-finish  0:30      0:30
+      """
+    expect printed("", input) == """
+      Course Long  Recorded  Lost  Clean
+      {five("L#              20:30  0:00  20:30")}
+      Cutter          14:30               skipped controls
+      Pekka           15:00     ?      ?  missing punch
+      Ilmari              -               did not finish
+
+      {five(clean_sheet, "\n\n")}
+
+      Pekka (Long)
+      Recorded 15:00, with no estimate for any split
+      Leg  Controls   Time  Expected  Lost
+        1  start-31   3:00         ?     ?  too few splits to find a pace
+        2  31-32      5:00         ?     ?  too few splits to find a pace
+      3-6  32-finish  7:00         ?     ?  no punch at 33, 34, 100; too few splits to find a pace
+
+      Cutter (Long)
+      Recorded 14:30, with no clean time: skipped controls
+      Pace: the same as a typical finisher's
+      Leg  Controls    Time  Expected  Lost
+        1  start-31    3:00      3:00
+        2  31-32       5:00      5:00
+        3  32-33       4:00      4:00
+      4-5  33-100      2:00      8:00        no punch at 34
+        6  100-finish  0:30      0:30
+
+      Ilmari (Long)
+      Did not finish
+      Pace: the same as a typical finisher's
+      Leg  Controls  Time  Expected  Lost
+        1  start-31  3:00      3:00
+        2  31-32     5:00      5:00
+        3  32-33     4:00      4:00
+      """
+  })
+}
+
+test "with no estimates, one missed control keeps a place, and two in a row don't" with scenarios {
+  with_tool(() => {
+    input = """
+      Easy,start,31,32,33,34,finish
+      Pekka,,2:00,-,-,5:00,6:00
+      Aino,,2:30,5:00,8:00,11:00,12:00
+      Eero,,2:00,-,7:00,-,10:00
+      Sanni,,2:10,4:30,-,10:00,11:00
+      Onni,,-,-,-,-,4:00
+      """
+    expect printed("", input) == """
+      Course Easy  Recorded  Lost  Clean
+      Eero            10:00     ?      ?  missing punch
+      Sanni           11:00     ?      ?  missing punch
+      Aino            12:00     ?      ?
+      Onni             4:00     ?      ?  missing punch
+      Pekka            6:00     ?      ?  missing punch
+
+      Pekka (Easy)
+      Recorded 6:00, with no estimate for any split
+      Leg  Controls   Time  Expected  Lost
+        1  start-31   2:00         ?     ?  too few finishers
+      2-4  31-34      3:00         ?     ?  no punch at 32, 33; too few finishers
+        5  34-finish  1:00         ?     ?  too few finishers
+
+      Aino (Easy)
+      Recorded 12:00, with no estimate for any split
+      Leg  Controls   Time  Expected  Lost
+        1  start-31   2:30         ?     ?  too few finishers
+        2  31-32      2:30         ?     ?  too few finishers
+        3  32-33      3:00         ?     ?  too few finishers
+        4  33-34      3:00         ?     ?  too few finishers
+        5  34-finish  1:00         ?     ?  too few finishers
+
+      Eero (Easy)
+      Recorded 10:00, with no estimate for any split
+      Leg  Controls   Time  Expected  Lost
+        1  start-31   2:00         ?     ?  too few finishers
+      2-3  31-33      5:00         ?     ?  no punch at 32; too few finishers
+      4-5  33-finish  3:00         ?     ?  no punch at 34; too few finishers
+
+      Sanni (Easy)
+      Recorded 11:00, with no estimate for any split
+      Leg  Controls   Time  Expected  Lost
+        1  start-31   2:10         ?     ?  too few finishers
+        2  31-32      2:20         ?     ?  too few finishers
+      3-4  32-34      5:30         ?     ?  no punch at 33; too few finishers
+        5  34-finish  1:00         ?     ?  too few finishers
+
+      Onni (Easy)
+      Recorded 4:00, with no estimate for any split
+      Leg  Controls      Time  Expected  Lost
+      1-5  start-finish  4:00         ?     ?  no punch at 31, 32, 33, 34; too few finishers
+      """
   })
 }
