@@ -48,8 +48,27 @@ pub fn overview(all: [Estimate], chosen: [Size], voids: Voids) -> Text {
   tables.join("\n")
 }
 
+// Each merged split took two thirds of its expected time, or has none and lacks just one punch.
+spec fn may_have_run_it_all(estimate: Estimate) -> Bool {
+  every judged in estimate.splits {
+    missed = judged.split.to - judged.split.from - 1
+    if judged.verdict is :expected(seconds) {
+      missed == 0 or 3 * judged.split.seconds >= 2 * seconds
+    } else {
+      missed <= 1
+    }
+  }
+}
+
 // An unknown counted time can't be compared with a known one, so it comes after them all.
 fn finishing_order(estimate: Estimate, voids: Voids) -> (Bool, Bool, Bool, Int) {
+  // **A finisher who missed two controls in a row is only placed if their time shows no shortcut.**
+  // Nobody else loses their place, unless they skipped controls or were disqualified.
+  claim result.0 == not estimate.run.is_finished()
+  claim if estimate.run.is_finished() {
+    result.1 == (estimate.run.details.is_disqualified or not may_have_run_it_all(estimate))
+  }
+
   recorded = estimate.run.recorded_time() else return (true, false, false, 0)
   is_unplaced = estimate.has_skipped_controls() or estimate.run.details.is_disqualified
   counted = voids.counted_time(estimate.run)
@@ -62,6 +81,12 @@ fn counted_cell(run: Run, voids: Voids) -> Text {
 }
 
 fn overview_row(estimate: Estimate) -> List<Text> {
+  // **A finisher with a missing punch is always marked.**
+  claim if estimate.run.is_finished() and estimate.run.punches.has(none) {
+    result.last() is some(cell)
+      and (cell.contains("missing punch") or cell.contains("skipped controls"))
+  }
+
   name = estimate.run.name
   recorded = estimate.run.recorded_time() else return [name, "-", "", "", "did not finish"]
 
