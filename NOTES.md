@@ -29,6 +29,7 @@
 14. Without `--void`, a report has no counted times or void remarks, and is ordered by recorded time.
 15. Any counted time that I'm shown is my recorded time less my time on the void legs, each time that I
     ran one. Nothing comes off that was estimated, or that I spent on another leg.
+16. If I finish with a missing punch, my table row says `missing punch` or `skipped controls`.
 
 ## Other rules
 - A leg's finisher is someone who finished the race, and punched both ends of the leg.
@@ -45,8 +46,8 @@
 - A merged split, or a run-in of 0:00, is no evidence about difficulty or pace.
 - A start of 0:00 is midnight.
 - A runner who did not finish gets a pace and losses up to their last punch, but no clean time.
-- A runner with a missing punch is treated as a finisher, and is marked in their course's table. One
-  who skipped controls is still a finisher of the legs that they punched.
+- A runner with a missing punch is treated as a finisher. One who skipped controls, or is ordered with
+  those who did, is still a finisher of the legs that they punched.
 - If no split of a run has an estimate, no clean time is shown.
 - A leg has a direction, and a runner who runs it twice is one finisher of it.
 - "A typical finisher" is the geometric mean over all the courses that shared legs join together.
@@ -83,8 +84,8 @@
   there are no tables.
 - A merged split comes off whole if all of its legs are void. If only some are, its remarks begin with
   "void in part", and its runner has no counted time.
-- Finishers with no counted time are in order of their recorded times. They still come before anyone
-  who skipped controls or was disqualified, unless they're one of those too.
+- Finishers with no counted time are in order of their recorded times. They still come before those
+  who skipped controls and anyone who's ordered with them, unless they're one of those too.
 - `--void` looks for its leg in the whole file, whatever `--club` and `--runner` say. A course with no
   runners doesn't count, nor does a runner who's left out of an export. A merged split isn't a leg.
 - A code may have a hyphen in it. If two legs then have the same name on a sheet, `--void` voids both.

@@ -127,8 +127,10 @@ through further courses, those legs decide how their paces compare. The run-in j
 - A leg needs **5 finishers** for an estimate, or the number given by `--min-finishers`.
 - A finisher **skipped controls** if a merged split took less than two thirds of its expected time, as
   printed. They get no clean time, and follow the other finishers in their course's table. A small
-  shortcut can't be told from a failed punch, so it's only marked "missing punch". Nor does a split
-  with no estimate ever count as skipping.
+  shortcut can't be told from a failed punch, and a split with no estimate never counts as skipping.
+- Every other finisher with a **missing punch** is marked "missing punch". If one merged split misses
+  two or more controls and has no estimate, they're ordered with those who skipped controls. One missed
+  control may be a failed punch, so that runner keeps their place, even if they really cut it out.
 - Runners were **together** if they punched three controls in a row within 15 seconds of each other.
 
 Times can't show everything. A runner who goes wrong on about half of their legs looks slow, and a
@@ -160,7 +162,7 @@ found with 5 runners on a course, and 89% with 10. With a handful of runners, ta
 
 ## What's proved
 These hold whatever Python returns, but don't say that its numbers are good ones. They're about what
-the program works out. Reading the file's text, ordering the tables and printing are only tested.
+the program works out. Reading the file's text, sorting the tables and printing are only tested.
 
 **Times**
 - A finisher's clean time and losses add up to their recorded time, to the second.
@@ -191,6 +193,12 @@ the program works out. Reading the file's text, ordering the tables and printing
 - Python's answer is refused if it has fewer or more paces than there are runners, or makes an
   expected time too large to hold (over 4 billion seconds). No other well-formed answer is refused,
   and none makes the estimates index out of range or overflow.
+
+**Tables**
+- A finisher's remarks have "missing punch" or "skipped controls" just when a punch is missing. That
+  their row shows those remarks is only tested.
+- A finisher is ranked behind the rest just when they skipped controls, were disqualified, or have a
+  split that misses two or more controls and has no estimate. Sorting by that rank is only tested.
 
 **Company**
 - Two runners are only said to be together if they punched the same three or more controls in a row,

@@ -80,6 +80,12 @@ pub fn Estimate.has_skipped_controls(self) -> Bool {
   @run.is_finished() and @clean_time is none
 }
 
+// One missed control may be a failed punch. Two in a row are likelier a shortcut, and with no
+// estimate, the time can't show otherwise.
+pub fn Estimate.has_unjudged_gap(self) -> Bool {
+  @splits.any(judged => judged.split.missed_controls() >= 2 and judged.verdict is not :expected(_))
+}
+
 // A split of several legs took less than two thirds of its expected time.
 spec fn has_shortcut(splits: [JudgedSplit]) -> Bool {
   any judged in splits {

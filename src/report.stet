@@ -14,8 +14,8 @@ const max_names = 4
 const counted_column = 2
 
 // Returns a table of the chosen runners on each course, with its finishers in order of their
-// counted times, which are their recorded times if no leg is void. Those who skipped controls or
-// were disqualified follow the other finishers.
+// counted times, which are their recorded times if no leg is void. Those who skipped controls, may
+// have, or were disqualified follow the other finishers.
 pub fn overview(all: [Estimate], chosen: [Size], voids: Voids) -> Text {
   // The whole race sets the order of the tables.
   var by_course = Map.of(all, estimate => (estimate.run.course.name, List<Size>()))
@@ -70,7 +70,9 @@ fn finishing_order(estimate: Estimate, voids: Voids) -> (Bool, Bool, Bool, Int) 
   }
 
   recorded = estimate.run.recorded_time() else return (true, false, false, 0)
-  is_unplaced = estimate.has_skipped_controls() or estimate.run.details.is_disqualified
+  is_unplaced = estimate.has_skipped_controls()
+    or estimate.has_unjudged_gap()
+    or estimate.run.details.is_disqualified
   counted = voids.counted_time(estimate.run)
   (false, is_unplaced, counted is none, counted else recorded)
 }
@@ -81,29 +83,32 @@ fn counted_cell(run: Run, voids: Voids) -> Text {
 }
 
 fn overview_row(estimate: Estimate) -> List<Text> {
-  // **A finisher with a missing punch is always marked.**
-  claim if estimate.run.is_finished() and estimate.run.punches.has(none) {
-    result.last() is some(cell)
-      and (cell.contains("missing punch") or cell.contains("skipped controls"))
-  }
-
   name = estimate.run.name
   recorded = estimate.run.recorded_time() else return [name, "-", "", "", "did not finish"]
 
-  var row: List<Text> = [name, times.format(recorded)], remarks = List<Text>()
-  if estimate.run.details.is_disqualified { remarks.push("disqualified") }
-  clean = estimate.clean_time else {
-    remarks.push("skipped controls")
-    return row + ["", "", remarks.join("; ")]
+  figures: List<Text> = match estimate.clean_time {
+    none => ["", ""]
+    some(_) if unjudged_count(estimate) == estimate.splits.size => ["?", "?"]
+    some(clean) => [times.format(estimate.lost), times.format(clean)]
   }
 
-  unjudged = unjudged_count(estimate)
-  if unjudged == estimate.splits.size { return row + ["?", "?", remarks.join("; ")] }
+  [name, times.format(recorded)] + figures + [finisher_remarks(estimate).join("; ")]
+}
 
-  row.extend([times.format(estimate.lost), times.format(clean)])
-  if estimate.run.splits.any(split => split.is_merged()) { remarks.push("missing punch") }
-  if unjudged > 0 { remarks.push(no_estimate_for(unjudged)) }
-  row + [remarks.join("; ")]
+fn finisher_remarks(estimate: Estimate) -> List<Text> {
+  require estimate.run.is_finished()
+
+  // **A finisher with a missing punch is always marked, and nobody else is.**
+  claim (result.has("missing punch") or result.has("skipped controls"))
+    == estimate.run.punches.has(none)
+
+  var remarks = List<Text>()
+  if estimate.run.details.is_disqualified { remarks.push("disqualified") }
+  if estimate.has_skipped_controls() { return remarks + ["skipped controls"] }
+  if estimate.run.punches.has(none) { remarks.push("missing punch") }
+  unjudged = unjudged_count(estimate)
+  if 0 < unjudged < estimate.splits.size { remarks.push(no_estimate_for(unjudged)) }
+  remarks
 }
 
 pub fn runner_sheet(estimate: Estimate, stretches: [Stretch], race: [Run], voids: Voids) -> Text {

@@ -24,6 +24,8 @@ pub data Split { from: Size, to: Size, seconds: Seconds } where from < to
 
 pub fn Split.is_merged(self) -> Bool { @to > @from + 1 }
 
+pub fn Split.missed_controls(self) -> Size { @to - @from - 1 }
+
 // A split is the difference between two real punches, with no other punch between them.
 pub spec fn is_recorded(split: Split, punches: [Seconds?]) -> Bool {
   split.to < punches.size
