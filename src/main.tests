@@ -1375,3 +1375,51 @@ test "with no estimates, one missed control keeps a place, and two in a row don'
       """
   })
 }
+
+test "a few runners' mistakes on two shared legs aren't charged to another course" with scenarios {
+  with_tool(() => {
+    input = """
+      A,start,31,32,41,100,finish
+      A1,,5:00,10:00,15:00,22:00,23:00
+      A2,,5:00,10:00,15:00,20:00,21:00
+      A3,,5:00,15:00,20:00,25:00,26:00
+      A4,,10:00,15:00,20:00,25:00,26:00
+      A5,,5:00,15:00,20:00,25:00,26:00
+      A6,,10:00,15:00,20:00,25:00,26:00
+      B,start,31,32,51,100,finish
+      {five("B#,,5:00,10:00,15:00,20:00,21:00")}
+      """
+    output = printed("", input)
+    sections = output.split_text("\n\n").list()
+    expect sections[..2].join("\n\n") == """
+      Course A  Recorded  Lost  Clean
+      A2           21:00  0:00  21:00
+      A1           23:00  2:00  21:00
+      A3           26:00  5:00  21:00
+      A4           26:00  5:00  21:00
+      A5           26:00  5:00  21:00
+      A6           26:00  5:00  21:00
+
+      Course B  Recorded  Lost  Clean
+      {five("B#           21:00  0:00  21:00")}
+      """
+    expect sections[4] == """
+      A3 (A)
+      Recorded 26:00 = clean run 21:00 + lost 5:00
+      Pace: the same as a typical finisher's
+      Leg  Controls     Time  Expected  Lost
+        1  start-31     5:00      5:00
+        2  31-32       10:00      5:00  5:00
+        3  32-41        5:00      5:00
+        4  41-100       5:00      5:00
+        5  100-finish   1:00      1:00
+      """
+    expect sections.size == 13
+    for sheet in sections[2..] {
+      lines = sheet.lines()
+      expect lines[2] == "Pace: the same as a typical finisher's"
+      expect lines[4..].filter_map(row => row.words().get(3))
+        == ["5:00", "5:00", "5:00", "5:00", "1:00"]
+    }
+  })
+}
