@@ -375,3 +375,63 @@ test "a lone mistake on a small course that joins two others is charged to nobod
     }
   }
 }
+
+// Each course has from five to nine legs. It shares a stretch with an earlier one, from the start
+// or anywhere else, and has one of two run-ins.
+fn overlapping_courses(edit rng: random.Rng) -> List<Text> {
+  var routes = List<List<Text>>()
+  for index in 0..rng.between(1, 4) {
+    var route = List.filled_by(rng.between(3, 7), position => "{index}{position}")
+    if index > 0 {
+      other = routes[rng.below(index)]
+      length = rng.between(1, 3)
+      is_from_start = rng.chance(0.5)
+      from = if is_from_start { 0 } else { rng.between(0, other.size - length) }
+      to = if is_from_start { 0 } else { rng.between(0, route.size - length) }
+      for offset in 0..length { route[to + offset] = other[from + offset] }
+    }
+
+    routes.push(route)
+  }
+
+  routes.map(route => "{route.join(" ")} {if rng.chance(0.8) { 100 } else { 99 }}")
+}
+
+// The mistakes crowd onto a few legs in a row, so most of a course may go wrong on one or another.
+test "no clean split is charged while fewer than half of a course go wrong on any leg" (seed: u64) {
+  var rng = random.new(seed)
+  for _ in 0..10 {
+    var plans = List<Plan>(), race = List<Run>(), difficulties = Map<Leg, Int>()
+    for route in overlapping_courses(edit rng) {
+      course = samples.course(route)
+      typical = List.filled_by(course.controls.size - 1, position => {
+        difficulties.get_or_insert(course.leg(position), rng.between(30, 400))
+      })
+
+      size = rng.between(5, 9)
+      course_pace = rng.between(70, 200)
+      first_trap = if rng.chance(0.5) { 0 } else { rng.below(typical.size) }
+      traps = rng.between(2, 4)
+      var mistakes = List.filled(typical.size, 0)
+      for _ in 0..size {
+        pace = course_pace + rng.between(0, 60)
+        var times = typical.map(seconds => seconds * pace / 100)
+        plans.push(Plan { codes: route, legs: times, missed: [] })
+        position = (first_trap + rng.below(traps)) % times.size
+        if 2 * (mistakes[position] + 1) < size {
+          mistakes[position] += 1
+          times[position] += rng.between(15, 600)
+        }
+
+        race.push(samples.run(route, times))
+      }
+    }
+
+    for runner, estimate in for_race(race, 5) {
+      for position, judged in estimate.splits {
+        expect judged.verdict is :expected(_)
+        expect judged.lost() == 0 or judged.split.seconds > plans[runner].legs[position]
+      }
+    }
+  }
+}
