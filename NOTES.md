@@ -30,6 +30,9 @@
 15. Any counted time that I'm shown is my recorded time less my time on the void legs, each time that I
     ran one. Nothing comes off that was estimated, or that I spent on another leg.
 16. If I finish with a missing punch, my table row says `missing punch` or `skipped controls`.
+17. Where everyone keeps an even pace, with every punch and at most one mistake, on courses of five or
+    more finishers and five or more legs, and fewer than half of a course go wrong on any leg, no clean
+    split is charged.
 
 ## Other rules
 - A leg's finisher is someone who finished the race, and punched both ends of the leg.

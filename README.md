@@ -149,9 +149,9 @@ between 30 seconds and 5 minutes.
 
 | Runners on a course | Mistakes found | Clean legs flagged | Clean times off by, on average |
 |-:|-|-|-|
-| 5 | 85% (worst race 65%) | 0.8% | 3.2% (worst race 8.8%) |
-| 5, sharing more legs | 88% (worst race 69%) | 0.5% | 2.4% (worst race 5.8%) |
-| 10 | 93% (worst race 86%) | 0.7% | 1.6% (worst race 3.5%) |
+| 5 | 86% (worst race 65%) | 0.8% | 3.1% (worst race 8.3%) |
+| 5, sharing more legs | 88% (worst race 68%) | 0.5% | 2.4% (worst race 5.9%) |
+| 10 | 93% (worst race 86%) | 0.6% | 1.6% (worst race 3.0%) |
 | 25 | 95% (worst race 91%) | 0.5% | 1.2% (worst race 1.7%) |
 
 In the first row, the shortest course shares just one leg besides the run-in. When most of a course go
@@ -228,6 +228,8 @@ call. An answer that can't be used gives no report, and exit code 1.
   paces, a lone mistake moves nobody's expected times, even on forked courses. If its runner is one of
   just one or two who join two courses, it may move some, but nobody else is charged. How quick a
   course is on the run-in moves no other leg's expected time, but for a tie that NOTES.md describes.
+- That no clean split is charged where everyone keeps an even pace, with every punch and at most one
+  mistake, if each course has five or more finishers and legs, and fewer than half go wrong on any leg.
 - Accuracy. A test fails if any figure in the table above gets much worse.
 - That an export with no bad times or disqualifications gives the same report as its CSV.
 - The rest of reading the file, the exit codes and printing the report. For a relay of 14,000

@@ -148,8 +148,8 @@ def group_from(first_leg, entries, times_on, reached):
         _, leg = heappop(waiting)
         if leg in guess or leg in reached:
             continue
-        times = [seconds / median(paces[runner]) for runner, seconds in times_on[leg] if runner in paces]
-        guess[leg] = 1.0 if leg == first_leg else median(times)
+        times = [seconds / pace_so_far(paces[runner]) for runner, seconds in times_on[leg] if runner in paces]
+        guess[leg] = 1.0 if leg == first_leg else median_low(times)  # Mistakes only ever add time.
 
         newcomers = [entries[runner] for runner in {runner for runner, _ in times_on[leg] if runner not in paces}]
         for other, count in Counter(other for entry in newcomers for other in entry.legs()).items():
@@ -159,8 +159,17 @@ def group_from(first_leg, entries, times_on, reached):
         for runner, seconds in times_on[leg]:
             paces.setdefault(runner, []).append(seconds / guess[leg])
 
-    run_ins = run_in_times(entries, {runner: median(own) for runner, own in paces.items()})
+    run_ins = run_in_times(entries, {runner: pace_so_far(own) for runner, own in paces.items()})
     return Group(guess, paces, {leg: clean_mean(times) for leg, times in run_ins.items()})
+
+
+def pace_so_far(paces):
+    """Returns a runner's pace from their paces on some legs. Given two or more, no one mistake moves it.
+
+    The median of two would keep half of a mistake. Those who went wrong on either leg could then
+    outvote the clean runners together, though on each leg they're a minority.
+    """
+    return min(paces) if len(paces) == 2 else median(paces)
 
 
 def linked_fields(groups):
