@@ -1423,3 +1423,44 @@ test "a few runners' mistakes on two shared legs aren't charged to another cours
     }
   })
 }
+
+// Lost alone joins A and B, and takes 7:00 on 42-100 where 2:00 would have done.
+test "another runner's mistake doesn't get the winner marked as skipping controls" with scenarios {
+  with_tool(() => {
+    input = export([
+      class("A", [
+        five(person("A#", rasti + outcome("31=300 32=600 33=900 100=960", "990")), ""),
+        person("Winner", rasti + outcome("31=240 32=480 33=720 100=-", "792")),
+      ]),
+      class("B", [five(person("B#", outcome("41=300 42=600 100=720", "750")), "")]),
+      class("C", [person("Lost", outcome("31=300 32=600 42=900 100=1320", "1350"))]),
+    ])
+    clean_sheet = """
+      A# (A)
+      Recorded 16:30 = clean run 16:30 + lost 0:00
+      Pace: 72% more time per leg than a typical finisher
+      Leg  Controls    Time  Expected  Lost
+        1  start-31    5:00      5:00
+        2  31-32       5:00      5:00
+        3  32-33       5:00      5:00
+        4  33-100      1:00      1:00
+        5  100-finish  0:30      0:30
+      """
+    expect printed("--club KR", input) == """
+      Course A  Recorded  Lost  Clean
+      Winner       13:12  0:00  13:12  missing punch
+      {five("A#           16:30  0:00  16:30")}
+
+      {five(clean_sheet, "\n\n")}
+
+      Winner (A)
+      Recorded 13:12 = clean run 13:12 + lost 0:00
+      Pace: 37% more time per leg than a typical finisher
+      Leg  Controls   Time  Expected  Lost
+        1  start-31   4:00      4:00
+        2  31-32      4:00      4:00
+        3  32-33      4:00      4:00
+      4-5  33-finish  1:12      1:12        no punch at 100
+      """
+  })
+}
