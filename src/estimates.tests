@@ -435,3 +435,62 @@ test "no clean split is charged while fewer than half of a course go wrong on an
     }
   }
 }
+
+// Returns a field at even paces, and one more runner like the first, whose last punch failed.
+fn with_failed_punch(field: [Plan]) -> List<Run> {
+  failed = Plan { ..field[0], missed: [field[0].legs.size - 1] }
+  field.map(plan => plan.run()) + [failed.run()]
+}
+
+fn Estimate.is_as_expected(self) -> Bool {
+  @splits.all(judged => judged.verdict == :expected(judged.split.seconds))
+}
+
+test "courses that one or two runners join are each judged by their own run-in" (seed: u64) {
+  var rng = random.new(seed)
+  sizes = [rng.between(3, 7), rng.between(1, 2), rng.between(3, 7), rng.between(3, 7)]
+  run_ins = List.filled_by(4, _ => rng.between(4, 30))
+  plans = chained_race(edit rng, sizes, run_ins).map(runner => runner.plan)
+  courses = plans.group_by(plan => plan.codes).values()
+  others = [0, 2, 3].flat_map(index => with_failed_punch(courses[index]))
+  for position, seconds in courses[1][0].legs {
+    var joiners = copy courses[1]
+    joiners[0].legs[position] += seconds / 5 + rng.between(30, 600)
+    all = for_race(others + joiners.map(plan => plan.run()), 3)
+    for estimate in all[..others.size] {
+      expect estimate.clean_time == estimate.run.recorded_time()
+      expect estimate.is_as_expected()
+    }
+  }
+}
+
+// Only run-ins join the first course to the others, and one runner's time on 99-finish has a say.
+test "a mistake on a run-in that joins two courses moves nobody else's expected times" {
+  others = ["31 32 33 100", "41 42 43 100", "41 42 43 99"].flat_map(route => {
+    with_failed_punch(List.filled(5, Plan {
+      codes: route,
+      legs: [300, 300, 300, 30, 60],
+      missed: [],
+    }))
+  })
+
+  lost = samples.run("31 32 33 99", [300, 300, 300, 30, 360])
+  expect for_race(others + [lost], 5)[..others.size].all(estimate => estimate.is_as_expected())
+}
+
+// The second course takes twice as long as the first on the run-in, and as long on every other leg.
+test "three runners settle how two courses compare, and the run-in is then shared" {
+  joiners = each(1..=3)
+  race = samples.field("41 42 100", [100, 100, 100, 200], [100; 3])
+    + samples.field("31 32 100", [100; 4], [100; 5])
+    + samples.field("31 32 42 100", [100; 5], List.filled(joiners, 100))
+  expect for_race(race, 3)[0].lost == if joiners == 3 { 100 } else { 0 }
+}
+
+test "a mistake on the run-in is found by its own course's standard" {
+  race = [samples.run("41 42 100", [100, 100, 100, 80])]
+    + samples.field("41 42 100", [100, 100, 100, 50], [100; 2])
+    + samples.field("31 32 100", [100; 4], [100; 5])
+    + [samples.run("31 32 42 100", [100; 5])]
+  expect for_race(race, 3).map(estimate => estimate.lost) == [30] + List.filled(8, 0)
+}
