@@ -1,9 +1,11 @@
 # Notes
 
 ## Open questions
-- What's the counted time of a finisher with no punch at one end of a void leg? Their time on it wasn't
-  recorded, and rule 2 forbids making one up. So they get none: the table shows `?`, the sheet says
-  why, and they follow those who have one. The organizers may well give them an official time.
+- Does rule 5's "course of one or two runners" count only those whose times are evidence? A merged split
+  is none, and nor is a run with no finish or no pace. So a larger course can be left with one or two
+  runners who join two sets, or who have a time for its run-in. The times then can't show whose mistake it
+  was, and rule 7 still calls for an estimate. Such a course is treated like one of two runners, so a
+  joining runner's mistake can be charged to someone on it.
 
 ## Rules that must always hold
 1. Any clean time that I'm shown adds up with my losses to my recorded time, to the second. I'm shown
@@ -14,7 +16,8 @@
 4. No loss is negative or longer than its leg took, so my clean time is never slower than my real
    one.
 5. Being slow on every leg isn't a mistake, and nor is sharing a leg with a faster course. Another
-   runner's lone mistake isn't charged to me.
+   runner's lone mistake isn't charged to me, unless I'm on a course of one or two runners, and they're
+   one of just one or two who join two sets of courses, apart from the run-in.
 6. I'm only said to have traveled with someone if we were at the same controls at the same time.
    Each such stretch is noted once, at its full length.
 7. If I have a pace, and a split's legs have difficulties and enough finishers, I get an estimate for
@@ -56,9 +59,14 @@
 - "A typical finisher" is the geometric mean over all the courses that shared legs join together.
 - Toward a runner's pace, their run-in is compared only with others' on the same course, which is the
   same name and controls. If fewer than three there have a time for it, their other legs set the pace.
-- One or two runners may be all that joins two courses, apart from the run-in, and rule 5 still holds
-  then. If they disagree by 15% or more about how the courses compare, the run-in breaks the tie. If
-  they leave one course 15% or more slow on the run-in, it's judged by that course's standard.
+- If two runners join two sets of courses, and disagree by 15% or more about how they compare, the run-in
+  breaks the tie.
+- A runner who joins two sets is judged by the run-in of the one with most of their legs, or in a tie the
+  earlier. If they're on a course of one or two, their time doesn't count toward that set's run-in.
+- Sets that no runner joins have their own run-ins too, if more than one run-in joins them, or one joins
+  them to sets that have their own.
+- A set with fewer than three times for a run-in is judged by everyone's. If three or more runners in one
+  set are 15% or more slow by that standard, it's raised to theirs.
 - The start and the finish count as controls for company. A missing punch ends a stretch.
 - Company has no dates, so punches that are a whole day apart count as together.
 - If a loop takes 30 seconds or less, a runner can match two of a companion's laps. Those are separate

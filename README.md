@@ -122,6 +122,12 @@ The run-in, which is the leg that ends at the finish, is shared and judged like 
 course may be nearly as quick there as a fast one. So where other legs join two courses, directly or
 through further courses, those legs decide how their paces compare. The run-in joins the rest.
 
+Where just one or two runners join two sets of courses, apart from the run-in, they decide how the sets
+compare, though the times can't settle it. So each set's run-in is then judged by its own runners' times,
+if at least three have one, and its difficulty may differ between the sets. Such a joining runner's
+mistake can still go unseen, or be charged to someone on a course of one or two runners. That includes a
+larger course on which only one or two have the times that it takes, as when the rest missed a punch.
+
 - A split is a **mistake** if it's at least 15 seconds and 15% over its expected time. All of that
   excess is lost. Every other split counts toward the clean time just as it was run.
 - A leg needs **5 finishers** for an estimate, or the number given by `--min-finishers`.
@@ -189,6 +195,7 @@ the program works out. Reading the file's text, sorting the tables and printing 
   "too few finishers" just when one of them didn't.
 - A split with enough finishers gets an expected time if Python gave the runner a pace, and each of
   its legs a difficulty. It's that pace times the sum of those difficulties, rounded to a second.
+  If Python gave the runner's set of courses its own difficulty for a run-in, that's the one that's used.
 - A loss follows the 15-second and 15% rule, and is never negative or longer than its split.
 - Python's answer is refused if it has fewer or more paces than there are runners, or makes an
   expected time too large to hold (over 4 billion seconds). No other well-formed answer is refused,
@@ -226,7 +233,8 @@ call. An answer that can't be used gives no report, and exit code 1.
   pace, that the paces come back in the runners' order, and that neither slowness nor a leg shared
   with a faster course is taken for a mistake, even when punches are missing. Among runners at even
   paces, a lone mistake moves nobody's expected times, even on forked courses. If its runner is one of
-  just one or two who join two courses, it may move some, but nobody else is charged. How quick a
+  just one or two who join two courses, it may move some, but nobody on either course is
+  charged or said to have skipped controls, given three there with all their punches. How quick a
   course is on the run-in moves no other leg's expected time, but for a tie that NOTES.md describes.
 - That no clean split is charged where everyone keeps an even pace, with every punch and at most one
   mistake, if each course has five or more finishers and legs, and fewer than half go wrong on any leg.

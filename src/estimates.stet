@@ -3,7 +3,7 @@
 must only panic explicitly
 
 import ./finishers
-import ./fitter { Fit, FitFailed, Positive }
+import ./fitter { Fit, FitFailed, Pace, Positive }
 import ./runs { Leg, Run, Split }
 import ./times { Seconds }
 
@@ -32,7 +32,7 @@ pub type Verdict =
 
 // Python's fit, and our own count of each leg's finishers, which has the last word.
 data Evidence {
-  paces: List<Positive?>,
+  paces: List<Pace?>,
   difficulties: Map<Leg, Positive>,
   finishers: Map<Leg, Int>,
   min_finishers: Int,
@@ -59,7 +59,7 @@ fn JudgedSplit.skips_controls(self) -> Bool {
 
 pub type Estimate {
   pub readonly run: Run,
-  pub readonly pace: Positive?,
+  pub readonly pace: Pace?,
   pub readonly splits: List<JudgedSplit>,
   pub readonly lost: Seconds,
   pub readonly clean_time: Seconds?,  // none if the runner didn't finish, or skipped controls
@@ -126,30 +126,33 @@ spec fn has_difficulties(run: Run, split: Split, difficulties: Map<Leg, Positive
     and every position in split.from..split.to { difficulties.has(run.course.leg(position)) }
 }
 
-// The sum of the difficulties of the legs between two positions, in running order.
-spec fn total_difficulty(run: Run, from: Size, to: Size, difficulties: Map<Leg, Positive>) -> F64 {
+// The sum of the difficulties of the legs between two positions, in running order. A run-in counts
+// as it does in the runner's own set of courses.
+spec fn total_difficulty(run: Run, from: Size, to: Size, pace: Pace, evidence: Evidence) -> F64 {
   if to <= from or to >= run.punches.size { return 0.0 }
-  earlier = total_difficulty(run, from, to - 1, difficulties)
-  if difficulties.get(run.course.leg(to - 1)) is some(last) { earlier + last } else { earlier }
+  earlier = total_difficulty(run, from, to - 1, pace, evidence)
+  leg = run.course.leg(to - 1)
+  if pace.run_ins.get(leg) is some(own) { return earlier + own }
+  if evidence.difficulties.get(leg) is some(last) { earlier + last } else { earlier }
 }
 
 // The verdict that a split is owed, or none if its expected time is out of range.
-spec fn due_verdict(run: Run, split: Split, pace: Positive?, evidence: Evidence) -> Verdict? {
+spec fn due_verdict(run: Run, split: Split, pace: Pace?, evidence: Evidence) -> Verdict? {
   if not has_finishers(run, split, evidence) { return :too_few_finishers }
   if not has_difficulties(run, split, evidence.difficulties) { return :no_difficulty }
   own_pace = pace else return :no_pace
-  expected = own_pace * total_difficulty(run, split.from, split.to, evidence.difficulties)
+  expected = own_pace.factor * total_difficulty(run, split.from, split.to, own_pace, evidence)
   :expected(try Seconds.of(try expected.round().to_int()))
 }
 
 // The estimate is for a runner at this pace, and each split has the verdict that it's owed.
-spec fn is_judged_at(estimate: Estimate, pace: Positive?, evidence: Evidence) -> Bool {
+spec fn is_judged_at(estimate: Estimate, pace: Pace?, evidence: Evidence) -> Bool {
   identical(estimate.pace, pace) and every judged in estimate.splits {
     due_verdict(estimate.run, judged.split, pace, evidence) == judged.verdict
   }
 }
 
-spec fn is_out_of_range(run: Run, pace: Positive?, evidence: Evidence) -> Bool {
+spec fn is_out_of_range(run: Run, pace: Pace?, evidence: Evidence) -> Bool {
   any split in run.splits { due_verdict(run, split, pace, evidence) is none }
 }
 
@@ -219,7 +222,7 @@ fn gather_evidence(race: [Run], min_finishers: Int) -> Evidence {
   Evidence { paces, difficulties, finishers: finishers.by_leg(race), min_finishers }
 }
 
-fn for_run(run: Run, pace: Positive?, evidence: Evidence) -> Estimate {
+fn for_run(run: Run, pace: Pace?, evidence: Evidence) -> Estimate {
   claim if succeeds {
     identical(result.run, run) and is_judged_at(result, pace, evidence)
   } else {
@@ -246,7 +249,7 @@ fn for_run(run: Run, pace: Positive?, evidence: Evidence) -> Estimate {
 }
 
 // A merged split is judged whole, against the sum of its legs.
-fn judge(run: Run, split: Split, pace: Positive?, evidence: Evidence) -> Verdict {
+fn judge(run: Run, split: Split, pace: Pace?, evidence: Evidence) -> Verdict {
   require split.to < run.punches.size
   claim match due_verdict(run, split, pace, evidence) {
     some(verdict) => succeeds and result == verdict
@@ -257,18 +260,21 @@ fn judge(run: Run, split: Split, pace: Positive?, evidence: Evidence) -> Verdict
     if not evidence.has_enough_finishers(run.course.leg(position)) { return :too_few_finishers }
   }
 
-  var difficulty = 0.0
   for position in split.from..split.to {
-    invariant identical(
-      difficulty,
-      total_difficulty(run, split.from, position, evidence.difficulties),
-    )
-
-    difficulty += evidence.difficulties.get(run.course.leg(position)) else return :no_difficulty
+    if not evidence.difficulties.has(run.course.leg(position)) { return :no_difficulty }
   }
 
   known_pace = pace else return :no_pace
-  :expected(whole_seconds(known_pace * difficulty)
+  var total = 0.0
+  for position in split.from..split.to {
+    invariant identical(total, total_difficulty(run, split.from, position, known_pace, evidence))
+
+    leg = run.course.leg(position)
+    difficulty = evidence.difficulties.get(leg) else panic("each leg has a difficulty")
+    total += known_pace.run_ins.get(leg) else difficulty
+  }
+
+  :expected(whole_seconds(known_pace.factor * total)
     else fail FitFailed { message: "an expected time is out of range" })
 }
 

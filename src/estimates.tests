@@ -87,7 +87,10 @@ test "a runner who skipped controls keeps their losses, and is a finisher of the
 }
 
 fn fit_with(pace: Positive) -> Fit {
-  Fit { paces: [pace], difficulties: Map.of_pairs([(Leg { origin: "start", target: "31" }, 10.0)]) }
+  Fit {
+    paces: [Pace { factor: pace }],
+    difficulties: Map.of_pairs([(Leg { origin: "start", target: "31" }, 10.0)]),
+  }
 }
 
 test "Python can't give an estimate to a leg with too few finishers" {
@@ -99,7 +102,8 @@ test "an expected time is the runner's own pace times its legs' sum, rounded onc
   course = samples.course("31 32")
   difficulties: Map<Leg, Positive> =
     Map.of_pairs([(course.leg(0), 10.2), (course.leg(1), 20.2), (course.leg(2), 30.5)])
-  Fitter.fit.answer_next(:ok(Fit { paces: [1.0, 2.0, none], difficulties }))
+  paces: List<Pace?> = [Pace { factor: 1.0 }, Pace { factor: 2.0 }, none]
+  Fitter.fit.answer_next(:ok(Fit { paces, difficulties }))
 
   whole = samples.run("31 32", [60; 3])
   all = for_race([whole, samples.run("31 32", [60; 3], missed: [1]), whole], 2)
@@ -109,6 +113,18 @@ test "an expected time is the runner's own pace times its legs' sum, rounded onc
   expect verdicts[2] == [:no_pace, :no_pace, :no_pace]
 }
 
+test "a set's own run-in comes before the shared one, in a merged split too" {
+  course = samples.course("31")
+  difficulties: Map<Leg, Positive> = Map.of_pairs([(course.leg(0), 100.0), (course.leg(1), 50.0)])
+  own = Pace { factor: 2.0, run_ins: Map.of_pairs([(course.leg(1), 10.0)]) }
+  Fitter.fit.answer_next(:ok(Fit { paces: [Pace { factor: 2.0 }, own, own], difficulties }))
+
+  whole = samples.run("31", [60; 2])
+  all = for_race([whole, whole, samples.run("31", [60; 2], missed: [1])], 2)
+  expect all.map(estimate => estimate.splits[estimate.splits.size - 1].verdict)
+    == [:expected(100), :expected(20), :expected(220)]
+}
+
 test "an absurd expected time is a failure" {
   Fitter.fit.answer_next(:ok(fit_with(1e300)))
   expect for_race([samples.run(codes, legs)], 1) fails FitFailed { .. }
@@ -116,7 +132,11 @@ test "an absurd expected time is a failure" {
 
 test "Python has to give exactly one pace for each runner" {
   count = each(0, 1, 3)
-  Fitter.fit.answer_next(:ok(Fit { ..fit_with(1.0), paces: List.filled(count, 1.0) }))
+  Fitter.fit.answer_next(:ok(Fit {
+    ..fit_with(1.0),
+    paces: List.filled(count, Pace { factor: 1.0 }),
+  }))
+
   expect for_race(samples.field(codes, legs, [100, 110]), 1) fails FitFailed { .. }
 }
 
@@ -139,11 +159,11 @@ test "an odd race can still be fitted" (sketches: List<Sketch>) {
   expect for_race(sketches.map(sketch => sketch.run()), 3).size == sketches.size
 }
 
-type Pace = Int where 50 <= it <= 400
+type Percent = Int where 50 <= it <= 400
 
 test "nobody loses time at an even pace, however the courses' paces differ" (
-  long: [Pace; 5],
-  short: [Pace; 5],
+  long: [Percent; 5],
+  short: [Percent; 5],
 ) {
   race = samples.field(codes, legs, long.map(pace => Int(pace)))
     + samples.field("31 51 52", [100, 400, 200, 300], short.map(pace => Int(pace)))
@@ -311,7 +331,8 @@ test "the other legs decide how paces compare, however few runners join the cour
     }
   }
 
-  scales = List.filled_by(sizes[..3].sum(), i => (all[i].pace else 0.0) / F64(runners[i].pace))
+  scales =
+    List.filled_by(sizes[..3].sum(), i => (all[i].pace?.factor else 0.0) / F64(runners[i].pace))
   expect scales.all(scale => (scale / scales[0] - 1.0).abs() < 1e-6)
 }
 
@@ -341,7 +362,8 @@ test "the run-in joins courses that nothing else does, and is judged like any le
     + samples.field("41 42 100", [300, 300, 300, 100], [400; 4])
     + [samples.run("41 42 100", [1200, 1200, 1200, 500])]
   all = for_race(race, 5)
-  expect [all[0], all[9]].map(estimate => (estimate.pace else 0.0).to_fixed(2)) == ["0.50", "2.00"]
+  expect [all[0], all[9]].map(estimate => (estimate.pace?.factor else 0.0).to_fixed(2))
+    == ["0.50", "2.00"]
   expect all.map(estimate => estimate.lost) == List.filled(9, 0) + [100]
 }
 
@@ -459,7 +481,11 @@ test "courses that one or two runners join are each judged by their own run-in" 
     all = for_race(others + joiners.map(plan => plan.run()), 3)
     for estimate in all[..others.size] {
       expect estimate.clean_time == estimate.run.recorded_time()
-      expect estimate.is_as_expected()
+      run_in = estimate.splits[estimate.splits.size - 1]
+      expect run_in.split.is_merged() or run_in.verdict == :expected(run_in.split.seconds)
+
+      // If two disagree, the run-in breaks the tie, and their times can then nudge a forest leg.
+      if joiners.size == 1 { expect estimate.is_as_expected() }
     }
   }
 }

@@ -7,7 +7,7 @@ from heapq import heappop, heappush
 from statistics import geometric_mean, median, median_high, median_low
 from typing import NamedTuple
 
-from stet import Fit, Leg, Runner
+from stet import Fit, Leg, Pace, Runner
 
 MAX_MEDIAN_ROUNDS = 50
 
@@ -68,9 +68,10 @@ def fit(runners: list[Runner], min_finishers: int, min_legs: int) -> Fit:
     finishers = {runner: entry for runner, entry in enumerate(entries) if entry.is_finished}
     evidence = with_run_ins_apart(usable_evidence(finishers, min_finishers, min_legs))
     groups = list(firm_groups(evidence))
-    difficulties = {}
-    for field, guess in linked_fields(groups):
+    difficulties, loose_groups = {}, []
+    for field, guess, loose in linked_fields(groups):
         difficulties |= fit_field([evidence[runner] for runner in field], guess)
+        loose_groups += loose
 
     # Those who gave up had no say in the difficulties, but are measured against them.
     measured = [entry.on(difficulties) for entry in entries]
@@ -79,7 +80,11 @@ def fit(runners: list[Runner], min_finishers: int, min_legs: int) -> Fit:
         for runner, entry in enumerate(measured)
     ]
     excuse_slow_groups(groups, evidence, paces, difficulties)
-    return Fit(paces, {Leg(*leg): difficulty for leg, difficulty in difficulties.items() if not is_course_copy(leg)})
+    run_ins = dict(own_run_ins(loose_groups, evidence, paces))
+    return Fit(
+        [None if pace is None else Pace(pace, run_ins.get(runner, {})) for runner, pace in enumerate(paces)],
+        {Leg(*leg): difficulty for leg, difficulty in difficulties.items() if not is_course_copy(leg)},
+    )
 
 
 def usable_evidence(entries, min_finishers, min_legs):
@@ -176,7 +181,8 @@ def linked_fields(groups):
     """Yields each field of runners that shared legs join, with a guess at their legs' difficulties.
 
     The next group to join is always the one that shares the most runners with the field. So a run-in
-    only brings in a group when no runner can.
+    only brings in a group when no runner can. Each field also comes with its loose groups: all of its
+    groups if any of them joined loosely, and otherwise none.
     """
     groups_with = defaultdict(list)  # For each runner, and each run-in.
     for index, group in enumerate(groups):
@@ -188,18 +194,28 @@ def linked_fields(groups):
         if first in joined:
             continue
         field, shared, waiting = Group({}, {}, {}), Counter(), [(0, first)]
+        members, is_loose = [], False
         while waiting:
             _, index = heappop(waiting)
             if index in joined:
                 continue
             joined.add(index)
             group = groups[index]
+            members.append(group)
+            is_loose |= joins_loosely(field, group)
             join(field, group, 1.0 if index == first else scale_between(field, group))
             for link in [*group.paces, *group.run_ins]:
                 for other in groups_with.pop(link, []):
                     shared[other] += link in group.paces
                     heappush(waiting, (-shared[other], other))
-        yield field.paces.keys(), field.guess
+        yield field.paces.keys(), field.guess, members if is_loose else []
+
+
+def joins_loosely(field, group):
+    """Says whether one runner's mistake could make the group and the field disagree about a run-in."""
+    runners = sum(runner in field.paces for runner in group.paces)
+    run_ins = sum(leg in field.run_ins for leg in group.run_ins)
+    return runners < QUORUM if runners else run_ins > 1
 
 
 def scale_between(field, group):
@@ -227,11 +243,38 @@ def join(field, group, scale):
         field.run_ins.setdefault(leg, difficulty * scale)
 
 
+def own_run_ins(groups, entries, paces):
+    """Yields each of these groups' runners, with the run-ins' difficulties among their own group.
+
+    The scale between loose groups may rest on one runner's mistake, so one group's times on a run-in
+    say nothing about another's. A run-in is left out if too few of the group have a time for it.
+    """
+    group_of = {leg: index for index, group in enumerate(groups) for leg in group.guess}
+    for index, group in enumerate(groups):
+        own = [runner for runner in group.paces if home_of(entries[runner], group_of) == index]
+        voters = [runner for runner in own if not is_go_between(entries[runner], group)]
+        times_on = run_in_times(entries, {runner: paces[runner] for runner in voters})
+        difficulties = {Leg(*leg): clean_mean(times) for leg, times in times_on.items() if len(times) >= QUORUM}
+        for runner in own:
+            yield runner, difficulties
+
+
+def is_go_between(entry, group):
+    """Says whether a runner is on a small course that joins this group to another, and so is part of neither."""
+    return entry.has_rare_run_in and not entry.legs() <= group.guess.keys()
+
+
+def home_of(entry, set_of):
+    """Returns the set of legs that has most of a runner's timings. In a tie, it has the earliest of them."""
+    counts = Counter(set_of[leg] for leg, _ in entry.timings if leg in set_of)
+    return max(counts, key=counts.get, default=None)
+
+
 def excuse_slow_groups(groups, entries, paces, difficulties):
-    """Raises a run-in's difficulty wherever a whole group would lose time on it.
+    """Raises a run-in's shared difficulty wherever a whole group would lose time on it.
 
     The scale between two groups may rest on one runner's mistake, which would make everyone in one
-    of them look slow on the run-in.
+    of them look slow on the run-in. This protects those whose own group gives it no difficulty.
     """
     for group in groups:
         for leg, times in run_in_times(entries, {runner: paces[runner] for runner in group.paces}).items():

@@ -15,10 +15,18 @@ pub data Runner { course: Course, is_finished: Bool, timings: List<Timing> }
 
 pub type Positive = F64 where 0.0 < it <= F64.max_value()
 
+pub data Pace {
+  // 1 is the pace of a typical finisher on the courses that shared legs join to the runner's, and
+  // 1.2 takes 20% longer.
+  factor: Positive,
+
+  // Where too few runners join two sets of courses, each set has its own difficulty for a run-in.
+  // These are for the runner's set, and they come before the Fit's.
+  run_ins: Map<Leg, Positive> = Map(),
+}
+
 pub data Fit {
-  // There's an item for each runner. 1 is the pace of a typical finisher on the courses that shared
-  // legs join to theirs, and 1.2 takes 20% longer.
-  paces: List<Positive?>,
+  paces: List<Pace?>,  // There's an item for each runner.
 
   // The seconds that each leg takes at a pace of 1. A leg with too little evidence is left out.
   difficulties: Map<Leg, Positive>,

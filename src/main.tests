@@ -1,6 +1,6 @@
 // These tests run the real main on a simulated machine.
 import server/scenarios { CommandResult, run_command, start_command }
-import ./fitter { Fit, Fitter }
+import ./fitter { Fit, Fitter, Pace }
 import ./sample_exports { class, club, export, outcome, person, start_time, team }
 
 const race = """
@@ -216,7 +216,8 @@ test "each failure has its message and exit code" with scenarios {
 
 test "nothing is printed if Python gives the wrong number of paces" with scenarios {
   count = each(0, 7, 9)  // The race has 8 runners.
-  Fitter.fit.answer_next(:ok(Fit { paces: List.filled(count, 1.0), difficulties: Map() }))
+  paces: List<Pace?> = List.filled(count, Pace { factor: 1.0 })
+  Fitter.fit.answer_next(:ok(Fit { paces, difficulties: Map() }))
   with_tool(() => {
     expect run_command("race.csv") == CommandResult {
       exit_code: 1,

@@ -118,7 +118,7 @@ pub fn runner_sheet(estimate: Estimate, stretches: [Stretch], race: [Run], voids
 
   var sheet = line("{run.name} ({run.course.name})") + line(total(estimate))
   if counted_total(run, voids) is some(sum) { sheet.add(line(sum)) }
-  if estimate.pace is some(pace) { sheet.add(line("Pace: {describe_pace(pace)}")) }
+  if estimate.pace is some(pace) { sheet.add(line("Pace: {describe_pace(pace.factor)}")) }
   if not estimate.splits.is_empty() {
     sheet.add(unicode.format_table(rows, [:right, :left, :right, :right, :right]))
   }
