@@ -1465,3 +1465,54 @@ test "another runner's mistake doesn't get the winner marked as skipping control
       """
   })
 }
+
+// Returns Even's sheet. A and B share no leg, B's runners are faster, and Even keeps A's pace.
+fn sheet_of_even(codes: Str, punches: Str) -> Text {
+  input = """
+    A,start,31,32,33,100,finish
+    {five("A#,,6:00,12:00,18:00,24:00,25:00")}
+    B,start,41,42,43,99,finish
+    {five("B#,,4:00,8:00,12:00,16:00,16:40")}
+    C,start,{codes},finish
+    Even,,{punches}
+    """
+  printed("--runner Even", input)
+}
+
+test "a merged split on legs that nothing joins to the runner's has no estimate" with scenarios {
+  with_tool(() => {
+    sheet = sheet_of_even("31,32,41,42,43,33,100", "6:00,12:00,18:00,-,30:00,36:00,42:00,43:00")
+    expect sheet == """
+      Even (C)
+      Recorded 43:00 = clean run 43:00 + lost 0:00, with no estimate for 3 splits
+      Pace: the same as a typical finisher's
+      Leg  Controls     Time  Expected  Lost
+        1  start-31     6:00      6:00
+        2  31-32        6:00      6:00
+        3  32-41        6:00         ?     ?  too few finishers
+      4-5  41-43       12:00         ?     ?  no punch at 42; can't be compared with the other legs
+        6  43-33        6:00         ?     ?  too few finishers
+        7  33-100       6:00      6:00
+        8  100-finish   1:00      1:00
+      """
+  })
+}
+
+test "a runner who gave up is measured on the earlier of two sets that tie" with scenarios {
+  with_tool(() => {
+    sheet = sheet_of_even("31,32,33,41,42,43,99", "6:00,12:00,18:00,24:00,30:00,36:00,42:00,-")
+    expect sheet == """
+      Even (C)
+      Did not finish
+      Pace: the same as a typical finisher's
+      Leg  Controls  Time  Expected  Lost
+        1  start-31  6:00      6:00
+        2  31-32     6:00      6:00
+        3  32-33     6:00      6:00
+        4  33-41     6:00         ?     ?  too few finishers
+        5  41-42     6:00         ?     ?  can't be compared with the other legs
+        6  42-43     6:00         ?     ?  can't be compared with the other legs
+        7  43-99     6:00         ?     ?  can't be compared with the other legs
+      """
+  })
+}
