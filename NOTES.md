@@ -21,7 +21,8 @@
 6. I'm only said to have traveled with someone if we were at the same controls at the same time.
    Each such stretch is noted once, at its full length.
 7. If I have a pace, and a split's legs have difficulties and enough finishers, I get an estimate for
-   it. It's measured against my own pace times the sum of those difficulties.
+   it, unless one of them is outside the set of joined legs that I'm measured on. It's measured against
+   my own pace times the sum of those difficulties.
 8. I'm charged nothing on another leg because my course is relatively quick on the run-in.
 9. A missing punch gives the same report, however it's written.
 10. An export with no bad times or disqualifications gives the same report as that race in a CSV.
@@ -56,7 +57,8 @@
   those who did, is still a finisher of the legs that they punched.
 - If no split of a run has an estimate, no clean time is shown.
 - A leg has a direction, and a runner who runs it twice is one finisher of it.
-- "A typical finisher" is the geometric mean over all the courses that shared legs join together.
+- "A typical finisher" is the geometric mean over all the courses that shared legs join together. Only a
+  finisher with a pace joins legs, and only those that count toward it.
 - Toward a runner's pace, their run-in is compared only with others' on the same course, which is the
   same name and controls. If fewer than three there have a time for it, their other legs set the pace.
 - If two runners join two sets of courses, and disagree by 15% or more about how they compare, the run-in

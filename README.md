@@ -128,6 +128,11 @@ if at least three have one, and its difficulty may differ between the sets. Such
 mistake can still go unseen, or be charged to someone on a course of one or two runners. That includes a
 larger course on which only one or two have the times that it takes, as when the rest missed a punch.
 
+Nothing compares legs that no finishers join, even through a run-in. So a runner is measured on just one
+set of joined legs: the one with most of the splits that could give them a pace, or in a tie, with the
+earliest. They need three there. A split with any leg outside it gets no estimate. If no other reason
+applies, its remark is "can't be compared with the other legs".
+
 - A split is a **mistake** if it's at least 15 seconds and 15% over its expected time. All of that
   excess is lost. Every other split counts toward the clean time just as it was run.
 - A leg needs **5 finishers** for an estimate, or the number given by `--min-finishers`.
@@ -194,8 +199,9 @@ the program works out. Reading the file's text, sorting the tables and printing 
 - A split has an expected time or a loss only if each of its legs had enough finishers. It's marked
   "too few finishers" just when one of them didn't.
 - A split with enough finishers gets an expected time if Python gave the runner a pace, and each of
-  its legs a difficulty. It's that pace times the sum of those difficulties, rounded to a second.
-  If Python gave the runner's set of courses its own difficulty for a run-in, that's the one that's used.
+  its legs a difficulty, and put them all in the same set of joined legs. No other split gets one.
+- An expected time is that pace times the sum of those difficulties, rounded to a second. If Python gave
+  the runner's set of courses its own difficulty for a run-in, that's the one that's used.
 - A loss follows the 15-second and 15% rule, and is never negative or longer than its split.
 - Python's answer is refused if it has fewer or more paces than there are runners, or makes an
   expected time too large to hold (over 4 billion seconds). No other well-formed answer is refused,
@@ -236,6 +242,7 @@ call. An answer that can't be used gives no report, and exit code 1.
   just one or two who join two courses, it may move some, but nobody on either course is
   charged or said to have skipped controls, given three there with all their punches. How quick a
   course is on the run-in moves no other leg's expected time, but for a tie that NOTES.md describes.
+- Which legs are joined, which set a runner is measured on, and when a set has its own run-in.
 - That no clean split is charged where everyone keeps an even pace, with every punch and at most one
   mistake, if each course has five or more finishers and legs, and fewer than half go wrong on any leg.
 - Accuracy. A test fails if any figure in the table above gets much worse.

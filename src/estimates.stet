@@ -3,7 +3,7 @@
 must only panic explicitly
 
 import ./finishers
-import ./fitter { Fit, FitFailed, Pace, Positive }
+import ./fitter { Difficulty, Field, Fit, FitFailed, Pace }
 import ./runs { Leg, Run, Split }
 import ./times { Seconds }
 
@@ -29,11 +29,12 @@ pub type Verdict =
   | too_few_finishers
   | no_difficulty  // A leg had enough finishers, but the fit couldn't use enough of their times.
   | no_pace
+  | not_comparable  // Nothing joins a leg to those that gave the runner their pace.
 
 // Python's fit, and our own count of each leg's finishers, which has the last word.
 data Evidence {
   paces: List<Pace?>,
-  difficulties: Map<Leg, Positive>,
+  difficulties: Map<Leg, Difficulty>,
   finishers: Map<Leg, Int>,
   min_finishers: Int,
 }
@@ -121,9 +122,15 @@ spec fn has_finishers(run: Run, split: Split, evidence: Evidence) -> Bool {
   }
 }
 
-spec fn has_difficulties(run: Run, split: Split, difficulties: Map<Leg, Positive>) -> Bool {
+spec fn has_difficulties(run: Run, split: Split, difficulties: Map<Leg, Difficulty>) -> Bool {
   split.to < run.punches.size
     and every position in split.from..split.to { difficulties.has(run.course.leg(position)) }
+}
+
+spec fn is_in_field(run: Run, split: Split, field: Field, evidence: Evidence) -> Bool {
+  split.to < run.punches.size and every position in split.from..split.to {
+    evidence.difficulties.get(run.course.leg(position)) is some(leg) and leg.field == field
+  }
 }
 
 // The sum of the difficulties of the legs between two positions, in running order. A run-in counts
@@ -133,7 +140,7 @@ spec fn total_difficulty(run: Run, from: Size, to: Size, pace: Pace, evidence: E
   earlier = total_difficulty(run, from, to - 1, pace, evidence)
   leg = run.course.leg(to - 1)
   if pace.run_ins.get(leg) is some(own) { return earlier + own }
-  if evidence.difficulties.get(leg) is some(last) { earlier + last } else { earlier }
+  if evidence.difficulties.get(leg) is some(last) { earlier + last.seconds } else { earlier }
 }
 
 // The verdict that a split is owed, or none if its expected time is out of range.
@@ -141,6 +148,7 @@ spec fn due_verdict(run: Run, split: Split, pace: Pace?, evidence: Evidence) -> 
   if not has_finishers(run, split, evidence) { return :too_few_finishers }
   if not has_difficulties(run, split, evidence.difficulties) { return :no_difficulty }
   own_pace = pace else return :no_pace
+  if not is_in_field(run, split, own_pace.field, evidence) { return :not_comparable }
   expected = own_pace.factor * total_difficulty(run, split.from, split.to, own_pace, evidence)
   :expected(try Seconds.of(try expected.round().to_int()))
 }
@@ -271,7 +279,8 @@ fn judge(run: Run, split: Split, pace: Pace?, evidence: Evidence) -> Verdict {
 
     leg = run.course.leg(position)
     difficulty = evidence.difficulties.get(leg) else panic("each leg has a difficulty")
-    total += known_pace.run_ins.get(leg) else difficulty
+    if difficulty.field != known_pace.field { return :not_comparable }
+    total += known_pace.run_ins.get(leg) else difficulty.seconds
   }
 
   :expected(whole_seconds(known_pace.factor * total)

@@ -1,5 +1,5 @@
 import random
-import ./fitter { Fit, Fitter }
+import ./fitter { Fit, Fitter, Positive }
 import ./samples
 
 const codes = "31 32 33 34"
@@ -86,11 +86,17 @@ test "a runner who skipped controls keeps their losses, and is a finisher of the
   expect all[1].splits[0].verdict == :expected(100)
 }
 
+fn pace_of(factor: Positive) -> Pace { Pace { factor, field: 0 } }
+
+// Gives the course's first legs these difficulties, in the same field as pace_of's.
+fn difficulties_of(route: Str, seconds: [Positive]) -> Map<Leg, Difficulty> {
+  Map.of_pairs(List.filled_by(seconds.size, position => {
+    (samples.course(route).leg(position), Difficulty { seconds: seconds[position], field: 0 })
+  }))
+}
+
 fn fit_with(pace: Positive) -> Fit {
-  Fit {
-    paces: [Pace { factor: pace }],
-    difficulties: Map.of_pairs([(Leg { origin: "start", target: "31" }, 10.0)]),
-  }
+  Fit { paces: [pace_of(pace)], difficulties: difficulties_of(codes, [10.0]) }
 }
 
 test "Python can't give an estimate to a leg with too few finishers" {
@@ -99,10 +105,8 @@ test "Python can't give an estimate to a leg with too few finishers" {
 }
 
 test "an expected time is the runner's own pace times its legs' sum, rounded once" {
-  course = samples.course("31 32")
-  difficulties: Map<Leg, Positive> =
-    Map.of_pairs([(course.leg(0), 10.2), (course.leg(1), 20.2), (course.leg(2), 30.5)])
-  paces: List<Pace?> = [Pace { factor: 1.0 }, Pace { factor: 2.0 }, none]
+  difficulties = difficulties_of("31 32", [10.2, 20.2, 30.5])
+  paces: List<Pace?> = [pace_of(1.0), pace_of(2.0), none]
   Fitter.fit.answer_next(:ok(Fit { paces, difficulties }))
 
   whole = samples.run("31 32", [60; 3])
@@ -114,15 +118,30 @@ test "an expected time is the runner's own pace times its legs' sum, rounded onc
 }
 
 test "a set's own run-in comes before the shared one, in a merged split too" {
-  course = samples.course("31")
-  difficulties: Map<Leg, Positive> = Map.of_pairs([(course.leg(0), 100.0), (course.leg(1), 50.0)])
-  own = Pace { factor: 2.0, run_ins: Map.of_pairs([(course.leg(1), 10.0)]) }
-  Fitter.fit.answer_next(:ok(Fit { paces: [Pace { factor: 2.0 }, own, own], difficulties }))
+  difficulties = difficulties_of("31", [100.0, 50.0])
+  own = Pace { ..pace_of(2.0), run_ins: Map.of_pairs([(samples.course("31").leg(1), 10.0)]) }
+  Fitter.fit.answer_next(:ok(Fit { paces: [pace_of(2.0), own, own], difficulties }))
 
   whole = samples.run("31", [60; 2])
   all = for_race([whole, whole, samples.run("31", [60; 2], missed: [1])], 2)
   expect all.map(estimate => estimate.splits[estimate.splits.size - 1].verdict)
     == [:expected(100), :expected(20), :expected(220)]
+}
+
+test "one leg in another field leaves a split with no estimate, but the other reasons come first" {
+  (least, fitted_legs, has_pace, verdict) = each(
+    (2, 2, false, Verdict.too_few_finishers),
+    (1, 2, true, Verdict.no_difficulty),
+    (1, 3, false, Verdict.no_pace),
+    (1, 3, true, Verdict.not_comparable),
+  )
+  var difficulties = difficulties_of("31 32", List.filled(fitted_legs, 60.0))
+  difficulties[samples.course("31 32").leg(each(0, 1))] = Difficulty { seconds: 60.0, field: 1 }
+  pace: Pace? = if has_pace { pace_of(1.0) } else { none }
+  Fitter.fit.answer_next(:ok(Fit { paces: [pace, pace], difficulties }))
+
+  race = [samples.run("31 32", [60; 3], missed: [1, 2]), samples.run("31 32", [60; 3])]
+  expect for_race(race, least)[0].splits[0].verdict == verdict
 }
 
 test "an absurd expected time is a failure" {
@@ -132,10 +151,7 @@ test "an absurd expected time is a failure" {
 
 test "Python has to give exactly one pace for each runner" {
   count = each(0, 1, 3)
-  Fitter.fit.answer_next(:ok(Fit {
-    ..fit_with(1.0),
-    paces: List.filled(count, Pace { factor: 1.0 }),
-  }))
+  Fitter.fit.answer_next(:ok(Fit { ..fit_with(1.0), paces: List.filled(count, pace_of(1.0)) }))
 
   expect for_race(samples.field(codes, legs, [100, 110]), 1) fails FitFailed { .. }
 }

@@ -7,7 +7,7 @@ from heapq import heappop, heappush
 from statistics import geometric_mean, median, median_high, median_low
 from typing import NamedTuple
 
-from stet import Fit, Leg, Pace, Runner
+from stet import Difficulty, Fit, Leg, Pace, Runner
 
 MAX_MEDIAN_ROUNDS = 50
 
@@ -68,22 +68,30 @@ def fit(runners: list[Runner], min_finishers: int, min_legs: int) -> Fit:
     finishers = {runner: entry for runner, entry in enumerate(entries) if entry.is_finished}
     evidence = with_run_ins_apart(usable_evidence(finishers, min_finishers, min_legs))
     groups = list(firm_groups(evidence))
-    difficulties, loose_groups = {}, []
-    for field, guess, loose in linked_fields(groups):
-        difficulties |= fit_field([evidence[runner] for runner in field], guess)
+    difficulties, field_of, loose_groups = {}, {}, []
+    for field, (members, guess, loose) in enumerate(linked_fields(groups)):
+        fitted = fit_field([evidence[runner] for runner in members], guess)
+        difficulties |= fitted
+        field_of |= dict.fromkeys(fitted, field)
         loose_groups += loose
 
-    # Those who gave up had no say in the difficulties, but are measured against them.
-    measured = [entry.on(difficulties) for entry in entries]
-    paces = [
-        pace_of(evidence.get(runner, entry), difficulties, clean_mean) if len(entry.timings) >= min_legs else None
-        for runner, entry in enumerate(measured)
-    ]
+    # Those who gave up had no say in the difficulties, but are measured against them. They join no
+    # fields, so they may have legs in several, each on a scale of its own.
+    homes = [home_of(entry, field_of) for entry in entries]
+    paces = {}
+    for runner, entry in enumerate(entries):
+        measured = entry.on({leg for leg in entry.legs() if leg in field_of and field_of[leg] == homes[runner]})
+        if len(measured.timings) >= min_legs:
+            paces[runner] = pace_of(evidence.get(runner, measured), difficulties, clean_mean)
+
     excuse_slow_groups(groups, evidence, paces, difficulties)
     run_ins = dict(own_run_ins(loose_groups, evidence, paces))
     return Fit(
-        [None if pace is None else Pace(pace, run_ins.get(runner, {})) for runner, pace in enumerate(paces)],
-        {Leg(*leg): difficulty for leg, difficulty in difficulties.items() if not is_course_copy(leg)},
+        [
+            Pace(paces[runner], home, run_ins.get(runner, {})) if runner in paces else None
+            for runner, home in enumerate(homes)
+        ],
+        {Leg(*leg): Difficulty(difficulties[leg], field) for leg, field in field_of.items() if not is_course_copy(leg)},
     )
 
 

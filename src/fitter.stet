@@ -15,10 +15,17 @@ pub data Runner { course: Course, is_finished: Bool, timings: List<Timing> }
 
 pub type Positive = F64 where 0.0 < it <= F64.max_value()
 
+// A field is a set of legs that finishers join together, through run-ins too. Each has a scale of
+// its own, so a pace in one says nothing about a leg in another.
+pub type Field = Size
+
+// A leg takes `seconds` at a pace of 1 in its field.
+pub data Difficulty { seconds: Positive, field: Field }
+
 pub data Pace {
-  // 1 is the pace of a typical finisher on the courses that shared legs join to the runner's, and
-  // 1.2 takes 20% longer.
+  // 1 is the pace of a typical finisher in this field, and 1.2 takes 20% longer.
   factor: Positive,
+  field: Field,
 
   // Where too few runners join two sets of courses, each set has its own difficulty for a run-in.
   // These are for the runner's set, and they come before the Fit's.
@@ -28,8 +35,8 @@ pub data Pace {
 pub data Fit {
   paces: List<Pace?>,  // There's an item for each runner.
 
-  // The seconds that each leg takes at a pace of 1. A leg with too little evidence is left out.
-  difficulties: Map<Leg, Positive>,
+  // A leg with too little evidence is left out.
+  difficulties: Map<Leg, Difficulty>,
 }
 
 pub port Fitter {

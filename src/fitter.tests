@@ -9,14 +9,15 @@ fn field() -> List<Run> { samples.field(codes, legs, [50, 80, 100, 125, 200]) }
 
 // Returns the seconds that the fit expects a runner to take between two controls.
 fn Fit.expected(self, runner: Size, origin: Str, target: Str) -> Int? {
-  ((try @paces[runner]).factor * (try @difficulties.get(Leg { origin, target }))).round().to_int()
+  difficulty = try @difficulties.get(Leg { origin, target })
+  ((try @paces[runner]).factor * difficulty.seconds).round().to_int()
 }
 
 test "exact times give back their paces and difficulties" {
   fitted = fit(field(), 5)
   expect fitted.paces.map(pace => (pace?.factor else 0.0).to_fixed(2))
     == ["0.50", "0.80", "1.00", "1.25", "2.00"]
-  expect fitted.difficulties.values().map(seconds => seconds.to_fixed(0))
+  expect fitted.difficulties.values().map(leg => leg.seconds.to_fixed(0))
     == ["100", "200", "300", "400"]
 }
 

@@ -194,6 +194,7 @@ fn split_row(course: Course, judged: JudgedSplit, voids: Voids) -> List<Text> {
     :too_few_finishers => remarks.push("too few finishers")
     :no_difficulty => remarks.push("too few usable times")
     :no_pace => remarks.push("too few splits to find a pace")
+    :not_comparable => remarks.push("can't be compared with the other legs")
   }
 
   [
