@@ -1516,3 +1516,44 @@ test "a runner who gave up is measured on the earlier of two sets that tie" with
       """
   })
 }
+
+test "two copies of an Excel CSV are refused, though each has a byte-order mark" with scenarios {
+  with_tool(() => {
+    file = """
+      \u{feff}Short,start,31,32,41,35,36,100,finish
+      Lumi Koskinen,18:21,4:20,11:38,17:02,21:15,27:44,30:36,31:18
+      Väinö Järvinen,18:23,6:55,13:49,18:51,22:58,29:02,31:45,32:25
+      Kerttu Lehtonen,18:25,4:49,12:55,19:03,23:40,34:12,37:24,38:11
+      """
+    expect run_command("", input: "{file}\n{file}\n") == CommandResult {
+      exit_code: 1,
+      stderr: "minutes: line 6: this row repeats the one on line 2\n",
+    }
+  })
+}
+
+test "a byte-order mark may come before a quote or a runner's name" with scenarios {
+  with_tool(() => {
+    input = "\u{feff}Short,start,31,32,finish\r\nLumi,,4:20,11:38,12:20\r\n"
+      + "\u{feff}\"Short\",start,31,32,finish\r\n\u{feff}Kerttu,,4:00,10:55,11:40\r\n"
+    expect printed("", input) == """
+      Course Short  Recorded  Lost  Clean
+      Kerttu           11:40     ?      ?
+      Lumi             12:20     ?      ?
+
+      Lumi (Short)
+      Recorded 12:20, with no estimate for any split
+      Leg  Controls   Time  Expected  Lost
+        1  start-31   4:20         ?     ?  too few finishers
+        2  31-32      7:18         ?     ?  too few finishers
+        3  32-finish  0:42         ?     ?  too few finishers
+
+      Kerttu (Short)
+      Recorded 11:40, with no estimate for any split
+      Leg  Controls   Time  Expected  Lost
+        1  start-31   4:00         ?     ?  too few finishers
+        2  31-32      6:55         ?     ?  too few finishers
+        3  32-finish  0:45         ?     ?  too few finishers
+      """
+  })
+}
