@@ -58,6 +58,38 @@ test "a byte-order mark isn't part of the course's name" {
   expect parse("\u{feff}B,start,finish\nAino,,9:45")[0].course.name == "B"
 }
 
+type Outcome = accepted(List<Run>) | refused(BadLine)
+
+fn outcome_of(file: [u8]) -> Outcome {
+  race = parse(file) catch e { return :refused(e) }
+  :accepted(race)
+}
+
+// The last row is good, a repeat, malformed, or makes the whole file Windows-1252. An empty file
+// that's joined to another leaves two marks.
+test "byte-order marks change nothing, whichever rows they begin" {
+  last = each(
+    concat(["Mäki;;8.00"]),
+    concat(["aino;;9.45"]),
+    concat(["\"Eero;;8.00"]),
+    concat(["M", [0xe4], "ki;;8.00"]),
+  )
+  rows = ["", "A;start;finish", "Aino;;9.45", "\"A\";start;finish"].map(row => concat([row]))
+  (line_end, marks) = each(("\n", "\u{feff}"), ("\r\n", "\u{feff}\u{feff}"))
+  var plain = List<u8>(), marked = List<u8>()
+  for row in rows + [last] {
+    plain.extend(concat([row, line_end]))
+    marked.extend(concat([each("", marks), row, line_end]))
+  }
+
+  expect outcome_of(marked) == outcome_of(plain)
+}
+
+test "a line inside a quoted cell isn't a row" {
+  name = "Aino\n\u{feff}Aho"
+  expect parse("A,start,finish\n\"{name}\",,9:45")[0].name == name
+}
+
 test "a bad heading is refused" {
   expect parse("Aino,10:00,9:45") fails BadLine { line: 1, problem: :no_heading }
   expect parse("Long,start,31,32") fails BadLine { line: 1, problem: :no_finish }
