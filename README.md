@@ -68,6 +68,7 @@ and then a row for each runner.
   time did not finish.
 - A row is refused if it has a punch and repeats an earlier one: the same name (ignoring case), course
   name, controls, start and times. Namesakes whose rows differ are fine.
+- A byte-order mark at the start of any row is ignored, so CSVs from Excel can be joined.
 - If courses have different starts or finishes, name them apart, as in `start 2`.
 
 ### An export

@@ -89,13 +89,20 @@ fn Rows.add(edit self, take run: Run, line: Size) -> Size? {
   none
 }
 
+const byte_order_mark = "\u{feff}"
+
 // Returns the runs in the file's order.
 pub fn parse(bytes: [u8]) -> List<Run> {
   // **No run is counted twice.**
   claim if succeeds { has_no_repeats(result) }
 
-  unmarked = bytes.strip_prefix("\u{feff}") else bytes
-  rows = if is_export(unmarked) { parse_export(decode(unmarked)) } else { parse_csv(decode(bytes)) }
+  unmarked = bytes.strip_prefix(byte_order_mark) else bytes
+  rows = if is_export(unmarked) {
+    parse_export(decode(unmarked))
+  } else {
+    parse_csv(decode(without_row_marks(bytes)))
+  }
+
   rows.runs
 }
 
@@ -117,6 +124,20 @@ fn parse_export(text: Str) -> Rows {
   }
 
   rows
+}
+
+// Excel begins a CSV with a byte-order mark, so in files that were joined, any row may have one.
+// They go before the file is decoded, since Windows-1252 would turn them into letters.
+fn without_row_marks(bytes: [u8]) -> List<u8> {
+  var lines = List<List<u8>>(), is_in_quotes = false
+  for line in bytes.split('\n') {
+    var rest = line
+    while not is_in_quotes and rest.strip_prefix(byte_order_mark) is some(after) { rest = after }
+    lines.push(rest)
+    if line.count(byte => byte == '"') % 2 == 1 { is_in_quotes = not is_in_quotes }
+  }
+
+  lines.join("\n")
 }
 
 fn parse_csv(text: Str) -> Rows {
