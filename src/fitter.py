@@ -69,8 +69,8 @@ def fit(runners: list[Runner], min_finishers: int, min_legs: int) -> Fit:
     evidence = with_run_ins_apart(usable_evidence(finishers, min_finishers, min_legs))
     groups = list(firm_groups(evidence))
     difficulties, field_of, loose_groups = {}, {}, []
-    for field, (members, guess, loose) in enumerate(linked_fields(groups)):
-        fitted = fit_field([evidence[runner] for runner in members], guess)
+    for field, (its_runners, guess, loose) in enumerate(linked_fields(groups)):
+        fitted = fit_field([evidence[runner] for runner in its_runners], guess)
         difficulties |= fitted
         field_of |= dict.fromkeys(fitted, field)
         loose_groups += loose
@@ -260,15 +260,17 @@ def own_run_ins(groups, entries, paces):
     group_of = {leg: index for index, group in enumerate(groups) for leg in group.guess}
     for index, group in enumerate(groups):
         own = [runner for runner in group.paces if home_of(entries[runner], group_of) == index]
-        voters = [runner for runner in own if not is_go_between(entries[runner], group)]
-        times_on = run_in_times(entries, {runner: paces[runner] for runner in voters})
-        difficulties = {Leg(*leg): clean_mean(times) for leg, times in times_on.items() if len(times) >= QUORUM}
+        insiders = [runner for runner in own if not is_go_between(entries[runner], group)]
+
+        # A go-between's time only counts where the others are too few.
+        standards = run_in_standards(own, entries, paces) | run_in_standards(insiders, entries, paces)
+        difficulties = {Leg(*leg): standard for leg, standard in standards.items()}
         for runner in own:
             yield runner, difficulties
 
 
 def is_go_between(entry, group):
-    """Says whether a runner is on a small course that joins this group to another, and so is part of neither."""
+    """Says whether a runner is on a small course that joins this group to another."""
     return entry.has_rare_run_in and not entry.legs() <= group.guess.keys()
 
 
@@ -285,9 +287,15 @@ def excuse_slow_groups(groups, entries, paces, difficulties):
     of them look slow on the run-in. This protects those whose own group gives it no difficulty.
     """
     for group in groups:
-        for leg, times in run_in_times(entries, {runner: paces[runner] for runner in group.paces}).items():
-            if len(times) >= QUORUM and clean_mean(times) > difficulties[leg] * CLEAN_FACTOR:
-                difficulties[leg] = clean_mean(times)
+        for leg, standard in run_in_standards(group.paces, entries, paces).items():
+            if standard > difficulties[leg] * CLEAN_FACTOR:
+                difficulties[leg] = standard
+
+
+def run_in_standards(runners, entries, paces):
+    """Returns each run-in's difficulty among just these runners, if enough of them have a time for it."""
+    times_on = run_in_times(entries, {runner: paces[runner] for runner in runners})
+    return {leg: clean_mean(times) for leg, times in times_on.items() if len(times) >= QUORUM}
 
 
 def fit_field(entries, guess):
