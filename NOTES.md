@@ -64,8 +64,8 @@
 - If two runners join two sets of courses, and disagree by 15% or more about how they compare, the run-in
   breaks the tie.
 - A runner who joins two sets is judged by the run-in of the one with most of their legs, or in a tie the
-  earlier. If they're on a course of one or two, their time only counts toward that set's run-in when
-  fewer than three others have one.
+  earlier. If they're on a course of one or two, their time only counts toward a set's run-in when
+  fewer than three others there have one.
 - Sets that no runner joins have their own run-ins too, if more than one run-in joins them, or one joins
   them to sets that have their own.
 - A set with fewer than three times for a run-in is judged by everyone's. If three or more runners in one

@@ -537,13 +537,17 @@ test "a mistake on the run-in is found by its own course's standard" {
   expect for_race(race, 3).map(estimate => estimate.lost) == [30] + List.filled(8, 0)
 }
 
-test "a joining runner's run-in counts for their set if it would otherwise have too few" {
+// The joining runner goes wrong on their only leg in one set, and has the rest in the other.
+test "a joining runner's run-in counts for a set that would otherwise have too few" {
   times = [300, 300, 300, 60, 60]
-  race = [samples.run("31 32 33 100", times, missed: [4])]
+  lost = each(
+    samples.run("41 32 33 100", [1200, 300, 300, 60, 60]),
+    samples.run("41 42 33 100", [300, 300, 300, 360, 60]),
+  )
+  others = [samples.run("31 32 33 100", times, missed: [4])]
     + samples.field("31 32 33 100", times, [100; 2])
     + samples.field("41 42 43 100", times, [100; 5])
-    + [samples.run("41 32 33 100", [1200, 300, 300, 60, 60])]
-  expect for_race(race, 3)[..8].all(estimate => estimate.is_as_expected())
+  expect for_race(others + [lost], 3)[..others.size].all(estimate => estimate.is_as_expected())
 }
 
 // Returns the first digit that a leg's codes share, which is 3 or 4 on the two courses below.

@@ -262,8 +262,8 @@ def own_run_ins(groups, entries, paces):
         own = [runner for runner in group.paces if home_of(entries[runner], group_of) == index]
         insiders = [runner for runner in own if not is_go_between(entries[runner], group)]
 
-        # A go-between's time only counts where the others are too few.
-        standards = run_in_standards(own, entries, paces) | run_in_standards(insiders, entries, paces)
+        # The group's other runners only count where its insiders are too few.
+        standards = run_in_standards(group.paces, entries, paces) | run_in_standards(insiders, entries, paces)
         difficulties = {Leg(*leg): standard for leg, standard in standards.items()}
         for runner in own:
             yield runner, difficulties
