@@ -6,6 +6,9 @@
   runners who join two sets, or who have a time for its run-in. The times then can't show whose mistake it
   was, and rule 7 still calls for an estimate. Such a course is treated like one of two runners, so a
   joining runner's mistake can be charged to someone on it.
+- Should rule 5's exception cover two sets that only run-ins join, through one runner from each who has
+  the other's run-in? If one of those two goes wrong there, the times can't show which, and both are
+  charged. That breaks rule 5 as it's written.
 
 ## Rules that must always hold
 1. Any clean time that I'm shown adds up with my losses to my recorded time, to the second. I'm shown
@@ -32,7 +35,8 @@
     company.
 14. Without `--void`, a report has no counted times or void remarks, and is ordered by recorded time.
 15. Any counted time that I'm shown is my recorded time less my time on the void legs, each time that I
-    ran one. Nothing comes off that was estimated, or that I spent on another leg.
+    ran one. Nothing comes off that was estimated, or that I spent on another leg. I have none if I
+    have no punch where a void leg meets one that counts.
 16. If I finish with a missing punch, my table row says `missing punch` or `skipped controls`.
 17. Where everyone keeps an even pace, with every punch and at most one mistake, on courses of five or
     more finishers and five or more legs, and fewer than half of a course go wrong on any leg, no clean

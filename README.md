@@ -127,7 +127,7 @@ Where just one or two runners join two sets of courses, apart from the run-in, t
 compare, though the times can't settle it. So each set's run-in is then judged by its own runners' times,
 if at least three have one, and its difficulty may differ between the sets. Such a joining runner's
 mistake can still go unseen, or be charged to someone on a course of one or two runners. That includes a
-larger course on which only one or two have the times that it takes, as when the rest missed a punch.
+larger course where just one or two have usable times, because the rest missed a punch or gave up.
 
 Nothing compares legs that no finishers join, even through a run-in. So a runner is measured on just one
 set of joined legs: the one with most of the splits that could give them a pace, or in a tie, with the
@@ -240,9 +240,9 @@ call. An answer that can't be used gives no report, and exit code 1.
   pace, that the paces come back in the runners' order, and that neither slowness nor a leg shared
   with a faster course is taken for a mistake, even when punches are missing. Among runners at even
   paces, a lone mistake moves nobody's expected times, even on forked courses. If its runner is one of
-  just one or two who join two courses, it may move some, but nobody on either course is
-  charged or said to have skipped controls, given three there with all their punches. How quick a
-  course is on the run-in moves no other leg's expected time, but for a tie that NOTES.md describes.
+  just one or two who join two courses, it may move some. But nobody on either course is charged, or
+  said to have skipped controls, if three there have all their punches. How quick a course is on the
+  run-in moves no other leg's expected time, but for a tie that NOTES.md describes.
 - Which legs are joined, which set a runner is measured on, and when a set has its own run-in.
 - That no clean split is charged where everyone keeps an even pace, with every punch and at most one
   mistake, if each course has five or more finishers and legs, and fewer than half go wrong on any leg.

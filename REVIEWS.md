@@ -1,5 +1,7 @@
 # Reviews
 
+Bugs 1, 3, 4, 5, 6 and 8 below are fixed. Bugs 2 and 7 are now a limit that README.md gives.
+
 ## 2027-01-08, at 1ed364e
 
 ### What I tried
