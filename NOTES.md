@@ -1,15 +1,5 @@
 # Notes
 
-## Open questions
-- Does rule 5's "course of one or two runners" count only those whose times are evidence? A merged split
-  is none, and nor is a run with no finish or no pace. So a larger course can be left with one or two
-  runners who join two sets, or who have a time for its run-in. The times then can't show whose mistake it
-  was, and rule 7 still calls for an estimate. Such a course is treated like one of two runners, so a
-  joining runner's mistake can be charged to someone on it.
-- Should rule 5's exception cover two sets that only run-ins join, through one runner from each who has
-  the other's run-in? If one of those two goes wrong there, the times can't show which, and both are
-  charged. That breaks rule 5 as it's written.
-
 ## Rules that must always hold
 1. Any clean time that I'm shown adds up with my losses to my recorded time, to the second. I'm shown
    none if I skipped controls, by README.md's rule.
@@ -19,8 +9,10 @@
 4. No loss is negative or longer than its leg took, so my clean time is never slower than my real
    one.
 5. Being slow on every leg isn't a mistake, and nor is sharing a leg with a faster course. Another
-   runner's lone mistake isn't charged to me, unless I'm on a course of one or two runners, and they're
-   one of just one or two who join two sets of courses, apart from the run-in.
+   runner's lone mistake isn't charged to me, except in two cases where the times can't show whose it was:
+   - They're one of just one or two who join two sets of courses, apart from the run-in, and I'm on a course
+     of one or two runners, counting only those whose times are evidence.
+   - Only run-ins join two sets, through one runner from each. We're those two, and the mistake was on the run-in.
 6. I'm only said to have traveled with someone if we were at the same controls at the same time.
    Each such stretch is noted once, at its full length.
 7. If I have a pace, and a split's legs have difficulties and enough finishers, I get an estimate for
