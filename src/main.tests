@@ -20,17 +20,30 @@ fn with_tool(scene: fn()) {
   scenarios.run(main, autostart: false, files: [("race.csv", race)], scene)
 }
 
-// Returns the part of the report that starts with this title.
-fn section(title: Str) -> Text {
-  result = run_command("--min-finishers 4 race.csv")
+// Returns what the tool prints, and expects it to succeed with no warnings.
+fn printed(args: Str, input: Str = "") -> Text {
+  result = run_command(args, input: input)
   expect result.exit_code == 0 and result.stderr == ""
-  found = result.stdout.split_text("\n\n").first_where(part => part.starts_with(title))
-  (found else panic("there's no such section")).trim_end()
+  result.stdout.trim_end()
+}
+
+// All that the tool printed, in order. A blank line comes between each part and the next.
+data Report { tables: List<Text>, sheets: List<Text> }
+
+fn report_of(args: Str, input: Str = "") -> Report {
+  parts = printed(args, input).split_text("\n\n").map(part => "{part}")
+  first_sheet = parts.find_where(part => not part.starts_with("Course ")) else parts.size
+  Report { tables: parts[..first_sheet], sheets: parts[first_sheet..] }
+}
+
+fn Report.sheet_of(self, name: Str) -> Text {
+  @sheets.first_where(sheet => sheet.starts_with("{name} (")) else panic("there's no such sheet")
 }
 
 test "the report opens with a table for each course" with scenarios {
   with_tool(() => {
-    expect section("Course Long") == """
+    shown = report_of("--min-finishers 4 race.csv")
+    expect shown.tables[0] == """
       Course Long  Recorded  Lost  Clean
       Eero            12:00  0:00  12:00
       Onni            15:00  0:00  15:00
@@ -40,13 +53,15 @@ test "the report opens with a table for each course" with scenarios {
       Ilmari          20:00     ?      ?  missing punch
       Sanni               -               did not finish
       """
-    expect section("Course Short").ends_with("12:00  0:30  11:30  no estimate for 2 splits")
+    expect shown.tables[1].starts_with("Course Short")
+    expect shown.tables[1].ends_with("12:00  0:30  11:30  no estimate for 2 splits")
   })
 }
 
 test "a sheet has the losses by leg, and the clean time" with scenarios {
   with_tool(() => {
-    expect section("Aino") == """
+    shown = report_of("--min-finishers 4 race.csv")
+    expect shown.sheet_of("Aino") == """
       Aino (Long)
       Recorded 17:00 = clean run 15:00 + lost 2:00
       Pace: the same as a typical finisher's
@@ -57,14 +72,14 @@ test "a sheet has the losses by leg, and the clean time" with scenarios {
         4  33-34      3:20      3:20
         5  34-finish  1:40      1:40
       """
-    expect section("Eero").contains("Pace: 20% less time per leg than a typical finisher")
-    expect section("Helmi").contains("clean run 18:45 + lost 0:00\nPace: 25% more time")
+    expect shown.sheet_of("Eero").contains("Pace: 20% less time per leg than a typical finisher")
+    expect shown.sheet_of("Helmi").contains("clean run 18:45 + lost 0:00\nPace: 25% more time")
   })
 }
 
 test "a missing punch shows as one merged split" with scenarios {
   with_tool(() => {
-    expect section("Veikko") == """
+    expect report_of("--min-finishers 4 race.csv").sheet_of("Veikko") == """
       Veikko (Long)
       Recorded 16:00 = clean run 16:00 + lost 0:00
       Pace: the same as a typical finisher's
@@ -79,7 +94,8 @@ test "a missing punch shows as one merged split" with scenarios {
 
 test "a split with no estimate says why" with scenarios {
   with_tool(() => {
-    expect section("Lumi") == """
+    shown = report_of("--min-finishers 4 race.csv")
+    expect shown.sheet_of("Lumi") == """
       Lumi (Short)
       Recorded 12:00 = clean run 11:30 + lost 0:30, with no estimate for 2 splits
       Pace: the same as a typical finisher's
@@ -90,7 +106,7 @@ test "a split with no estimate says why" with scenarios {
         4  33-50      0:30         ?     ?  too few finishers
         5  50-finish  1:00         ?     ?  too few finishers
       """
-    expect section("Ilmari") == """
+    expect shown.sheet_of("Ilmari") == """
       Ilmari (Long)
       Recorded 20:00, with no estimate for any split
       Leg  Controls       Time  Expected  Lost
@@ -114,8 +130,9 @@ test "a leg with enough finishers isn't said to have too few" with scenarios {
 
 test "a runner who gave up still sees their losses" with scenarios {
   with_tool(() => {
-    expect section("Sanni").starts_with("Sanni (Long)\nDid not finish\n")
-    expect section("Sanni").ends_with("4  33-34     10:00      3:20  6:40")
+    shown = report_of("--min-finishers 4 race.csv")
+    expect shown.sheet_of("Sanni").starts_with("Sanni (Long)\nDid not finish\n")
+    expect shown.sheet_of("Sanni").ends_with("4  33-34     10:00      3:20  6:40")
   })
 }
 
@@ -183,7 +200,8 @@ test "a leg needs five finishers unless the user says otherwise" with scenarios 
 
 test "one runner's sheet still uses everyone's times" with scenarios {
   with_tool(() => {
-    expect run_command("--min-finishers 4 --runner aino race.csv").stdout == section("Aino") + "\n"
+    sheet = report_of("--min-finishers 4 race.csv").sheet_of("Aino")
+    expect run_command("--min-finishers 4 --runner aino race.csv").stdout == sheet + "\n"
     expect run_command("--runner Ain race.csv")
       == CommandResult { exit_code: 2, stderr: "minutes: there's no runner named \"Ain\"\n" }
   })
@@ -275,16 +293,14 @@ const trio = """
   A3,,4:10,10:25,15:25,19:35,20:25
   """
 
-// Returns the sheets of the runners named X, when these rows follow the trio's.
-fn sheets_of_x(rows: [Str]) -> Text {
-  result = run_command("--min-finishers 3 --runner X", input: "{trio}\n{rows.join("\n")}\n")
-  expect result.exit_code == 0 and result.stderr == ""
-  result.stdout.trim_end()
-}
-
 test "a time of zero is a missing punch" with scenarios {
   with_tool(() => {
-    expect sheets_of_x(["X,,0:00,8:20,12:20,15:40,16:20", "X,,3:20,8:20,0:00,15:40,16:20"]) == """
+    input = """
+      {trio}
+      X,,0:00,8:20,12:20,15:40,16:20
+      X,,3:20,8:20,0:00,15:40,16:20
+      """
+    expect printed("--min-finishers 3 --runner X", input) == """
       X (A)
       Recorded 16:20 = clean run 16:20 + lost 0:00
       Pace: the same as a typical finisher's
@@ -308,12 +324,13 @@ test "a time of zero is a missing punch" with scenarios {
 
 test "a repeated time is a missing punch, except at the finish" with scenarios {
   with_tool(() => {
-    rows = [
-      "X,,3:20,3:20,12:20,15:40,16:20",
-      "X,,3:20,8:20,12:20,15:40,15:40",
-      "X,,3:20,8:20,12:20,0:00,0:00",
-    ]
-    expect sheets_of_x(rows) == """
+    input = """
+      {trio}
+      X,,3:20,3:20,12:20,15:40,16:20
+      X,,3:20,8:20,12:20,15:40,15:40
+      X,,3:20,8:20,12:20,0:00,0:00
+      """
+    expect printed("--min-finishers 3 --runner X", input) == """
       X (A)
       Recorded 16:20 = clean run 16:20 + lost 0:00
       Pace: the same as a typical finisher's
@@ -407,8 +424,13 @@ test "a finisher who skipped controls has no clean time, and follows the others"
 
 test "a merged split of exactly two thirds of its expected time isn't skipping" with scenarios {
   with_tool(() => {
-    rows = ["X,,3:20,8:20,12:20,-,15:00", "Vacant,,-,-,-,-,-", "Vacant,,-,-,-,-,-"]
-    expect sheets_of_x(rows) == """
+    input = """
+      {trio}
+      X,,3:20,8:20,12:20,-,15:00
+      Vacant,,-,-,-,-,-
+      Vacant,,-,-,-,-,-
+      """
+    expect printed("--min-finishers 3 --runner X", input) == """
       X (A)
       Recorded 15:00 = clean run 15:00 + lost 0:00
       Pace: the same as a typical finisher's
@@ -455,13 +477,6 @@ fn exported_trio() -> List<Text> {
     person("Eero Mäki", pyrinto + outcome(typical, "980")),
     person("Helmi Oja", pyrinto + outcome(slow, "1225")),
   ]
-}
-
-// Returns what a run prints, if it succeeds with no warnings.
-fn printed(args: Str, input: Str = "") -> Text {
-  result = run_command(args, input: input)
-  expect result.exit_code == 0 and result.stderr == ""
-  result.stdout.trim_end()
 }
 
 test "an export is read from a file" with scenarios {
@@ -653,8 +668,9 @@ test "a disqualified finisher is marked, and is ordered with those who skipped c
         ] + exported_trio(),
       ),
     ])
-    (overview, sheets) = printed("--min-finishers 3", input).cut_text("\n\n")
-    expect overview == """
+    shown = report_of("--min-finishers 3", input)
+    expect shown.tables.size == 1
+    expect shown.tables[0] == """
       Course H21  Recorded  Lost  Clean
       Aino Aho       13:04  0:00  13:04
       Eero Mäki      16:20  0:00  16:20
@@ -665,8 +681,8 @@ test "a disqualified finisher is marked, and is ordered with those who skipped c
       Y              15:00     ?      ?  disqualified; missing punch
       V                  -               did not finish
       """
-    expect sheets
-      == printed("--min-finishers 3", input.replace("Disqualified", "OK")).cut_text("\n\n").1
+    expect shown.sheets
+      == report_of("--min-finishers 3", input.replace("Disqualified", "OK")).sheets
   })
 }
 
@@ -728,17 +744,10 @@ test "a club gets only its own rows and sheets, which still name other clubs' ru
 
 test "a sheet is the same with or without --club" with scenarios {
   with_tool(() => {
-    sheets = [
-      printed("", two_clubs()),
-      printed("--club tp", two_clubs()),
-      printed("--club kr", two_clubs()),
-    ].map(
-      output => output.split_text("\n\n")
-        .filter(part => not part.starts_with("Course"))
-        .map(part => "{part}")
-    )
-    expect sheets[0].size == 7 and sheets[0].sorted() == (sheets[1] + sheets[2]).sorted()
-    expect printed(`--club kr --runner "sanni laine"`, two_clubs()) == sheets[0][4]
+    everyone = report_of("", two_clubs()).sheets
+    by_club = ["tp", "kr"].flat_map(name => report_of("--club {name}", two_clubs()).sheets)
+    expect everyone.size == 7 and everyone.sorted() == by_club.sorted()
+    expect printed(`--club kr --runner "sanni laine"`, two_clubs()) == everyone[4]
   })
 }
 
@@ -1224,7 +1233,7 @@ test "an unknown counted time follows the known ones, in its own part of the tab
       Missed 32,,2:40,-,9:52,12:32,13:04
       Missed 33,,3:20,8:20,-,15:40,16:20
       """
-    expect printed("--min-finishers 3 --void 31-32", input).split_text("\n\n").first() == """
+    expect report_of("--min-finishers 3 --void 31-32", input).tables[0] == """
       Course A   Recorded  Counted  Lost  Clean
       A1            13:04     9:04  0:00  13:04
       A2            16:20    11:20  0:00  16:20
@@ -1240,9 +1249,8 @@ test "an unknown counted time follows the known ones, in its own part of the tab
 }
 
 // Returns the lines of a report's sheets, without what --void adds to them.
-fn sheets_but_for_voids(output: Str) -> List<Text> {
-  output.split_text("\n\n")
-    .filter(part => not part.starts_with("Course"))
+fn sheets_but_for_voids(shown: Report) -> List<Text> {
+  shown.sheets
     .flat_map(sheet => sheet.lines())
     .filter(line => not line.starts_with("Counted"))
     .map(line => line.replace("void in part; ", "").replace("void; ", "").replace("void", ""))
@@ -1252,8 +1260,8 @@ fn sheets_but_for_voids(output: Str) -> List<Text> {
 test "voiding a leg changes nothing else on a sheet" with scenarios {
   with_tool(() => {
     leg = each("start-31", "31-32", "32-33", "33-100", "100-finish")
-    expect sheets_but_for_voids(printed("--min-finishers 3 --void {leg}", two_clubs()))
-      == sheets_but_for_voids(printed("--min-finishers 3", two_clubs()))
+    expect sheets_but_for_voids(report_of("--min-finishers 3 --void {leg}", two_clubs()))
+      == sheets_but_for_voids(report_of("--min-finishers 3", two_clubs()))
   })
 }
 
@@ -1390,9 +1398,8 @@ test "a few runners' mistakes on two shared legs aren't charged to another cours
       B,start,31,32,51,100,finish
       {five("B#,,5:00,10:00,15:00,20:00,21:00")}
       """
-    output = printed("", input)
-    sections = output.split_text("\n\n").list()
-    expect sections[..2].join("\n\n") == """
+    shown = report_of("", input)
+    expect shown.tables.join("\n\n") == """
       Course A  Recorded  Lost  Clean
       A2           21:00  0:00  21:00
       A1           23:00  2:00  21:00
@@ -1404,7 +1411,7 @@ test "a few runners' mistakes on two shared legs aren't charged to another cours
       Course B  Recorded  Lost  Clean
       {five("B#           21:00  0:00  21:00")}
       """
-    expect sections[4] == """
+    expect shown.sheets[2] == """
       A3 (A)
       Recorded 26:00 = clean run 21:00 + lost 5:00
       Pace: the same as a typical finisher's
@@ -1415,8 +1422,8 @@ test "a few runners' mistakes on two shared legs aren't charged to another cours
         4  41-100       5:00      5:00
         5  100-finish   1:00      1:00
       """
-    expect sections.size == 13
-    for sheet in sections[2..] {
+    expect shown.sheets.size == 11
+    for sheet in shown.sheets {
       lines = sheet.lines()
       expect lines[2] == "Pace: the same as a typical finisher's"
       expect lines[4..].filter_map(row => row.words().get(3))
