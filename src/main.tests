@@ -839,8 +839,8 @@ test "a club that nobody matches is named" with scenarios {
   })
 }
 
-// Aino loses time from 32 to 33, and Onni from 31 to 32.
-const club_night = """
+// Five runners on one course. Aino loses time from 32 to 33, and Onni from 31 to 32.
+const quintet = """
   Long,start,31,32,33,34,finish
   Aino Virtanen,18:00:00,1:40,5:00,12:00,17:00,17:40
   Eero Korhonen,18:02:00,1:50,5:30,8:15,13:45,14:29
@@ -850,7 +850,7 @@ const club_night = """
   """
 
 // The same race, in which Eero is disqualified and Helmi is in another club.
-fn exported_club_night() -> Text {
+fn exported_quintet() -> Text {
   runners = [
     ("Aino Virtanen", rasti, "18:00:00", "31=100 32=300 33=720 34=1020", "1060", "OK"),
     ("Eero Korhonen", rasti, "18:02:00", "31=110 32=330 33=495 34=825", "869", "Disqualified"),
@@ -866,7 +866,7 @@ fn exported_club_night() -> Text {
 
 test "an empty Time is a missing punch on the sheet" with scenarios {
   with_tool(() => {
-    input = exported_club_night().replace("<Time>360</Time>", "<Time/>")
+    input = exported_quintet().replace("<Time>360</Time>", "<Time/>")
     expect printed(`--runner "Sanni Laine" --min-finishers 4`, input) == """
       Sanni Laine (Long)
       Recorded 15:48 = clean run 15:48 + lost 0:00
@@ -883,7 +883,7 @@ test "an empty Time is a missing punch on the sheet" with scenarios {
 test "a sheet takes off each void leg once, however it's named" with scenarios {
   with_tool(() => {
     args = `--void START-31 --void 34-finish --void start-31 --runner "Onni Nieminen"`
-    expect printed(args, club_night) == """
+    expect printed(args, quintet) == """
       Onni Nieminen (Long)
       Recorded 19:07 = clean run 17:07 + lost 2:00
       Counted 16:05 = recorded 19:07 - void 3:02
@@ -921,7 +921,7 @@ test "a void leg with a missing punch is never given a time" with scenarios {
 
 test "a time that was set aside isn't used for a void leg" with scenarios {
   with_tool(() => {
-    input = exported_club_night().replace("<Time>360</Time>", "<Time>9999</Time>")
+    input = exported_quintet().replace("<Time>360</Time>", "<Time>9999</Time>")
     result = run_command(`--void 32-33 --runner "Sanni Laine"`, input: input)
     expect result.exit_code == 0 and result.stderr.contains("the time at 32 can't be trusted")
     expect result.stdout.lines()[2] == "Counted time unknown: a void leg has a missing punch"
@@ -930,12 +930,12 @@ test "a time that was set aside isn't used for a void leg" with scenarios {
 
 test "a leg that's on no runner's course is named as it was given" with scenarios {
   with_tool(() => {
-    expect run_command("--void 33-32", input: club_night) == CommandResult {
+    expect run_command("--void 33-32", input: quintet) == CommandResult {
       exit_code: 2,
       stderr: "minutes: no runner's course has the leg \"33-32\"\n",
     }
 
-    input = "{club_night}\nUnused,start,50,finish"
+    input = "{quintet}\nUnused,start,50,finish"
     expect run_command("--void START-50 --void 32-33 --void 31-33 --void 31-33", input: input)
       == CommandResult {
         exit_code: 2,
@@ -952,14 +952,20 @@ test "a void leg may be on only the courses of runners who aren't printed" with 
 
 test "the table is in order of counted time" with scenarios {
   with_tool(() => {
-    expect printed("--void 32-33", club_night) == """
+    expect report_of("--void 32-33", quintet).tables.join("\n\n") == """
       Course Long    Recorded  Counted  Lost  Clean
       Aino Virtanen     17:40    10:40  4:30  13:10
       Eero Korhonen     14:29    11:44  0:00  14:29
       Sanni Laine       15:48    12:48  0:00  15:48
       Helmi Koski       18:26    14:56  0:00  18:26
       Onni Nieminen     19:07    15:52  2:00  17:07
+      """
+  })
+}
 
+test "each sheet marks the void leg, and takes it off the recorded time" with scenarios {
+  with_tool(() => {
+    expect report_of("--void 32-33", quintet).sheets.join("\n\n") == """
       Aino Virtanen (Long)
       Recorded 17:40 = clean run 13:10 + lost 4:30
       Counted 10:40 = recorded 17:40 - void 7:00
@@ -1029,7 +1035,8 @@ test "a leg is void on every course that runs it in that direction" with scenari
       Otso Lahti,,3:20,5:00,10:00
       Vilma Ranta,,3:40,4:40,9:20
       """
-    expect printed("--void 32-33", "{club_night}\n{others}") == """
+    shown = report_of("--void 32-33", "{quintet}\n{others}")
+    expect shown.tables.join("\n\n") == """
       Course Long    Recorded  Counted  Lost  Clean
       Aino Virtanen     17:40    10:40  4:30  13:10
       Eero Korhonen     14:29    11:44  0:00  14:29
@@ -1045,62 +1052,9 @@ test "a leg is void on every course that runs it in that direction" with scenari
       Course Easy  Recorded  Counted  Lost  Clean
       Otso Lahti      10:00     8:20     ?      ?
       Vilma Ranta      9:20     8:20     ?      ?
-
-      Aino Virtanen (Long)
-      Recorded 17:40 = clean run 13:10 + lost 4:30
-      Counted 10:40 = recorded 17:40 - void 7:00
-      Pace: 16% less time per leg than a typical finisher
-      Leg  Controls   Time  Expected  Lost
-        1  start-31   1:40      1:40
-        2  31-32      3:20      3:20
-        3  32-33      7:00      2:30  4:30  void
-        4  33-34      5:00      5:00
-        5  34-finish  0:40      0:40
-
-      Eero Korhonen (Long)
-      Recorded 14:29 = clean run 14:29 + lost 0:00
-      Counted 11:44 = recorded 14:29 - void 2:45
-      Pace: 8% less time per leg than a typical finisher
-      Leg  Controls   Time  Expected  Lost
-        1  start-31   1:50      1:50
-        2  31-32      3:40      3:40
-        3  32-33      2:45      2:45        void
-        4  33-34      5:30      5:30
-        5  34-finish  0:44      0:44
-
-      Sanni Laine (Long)
-      Recorded 15:48 = clean run 15:48 + lost 0:00
-      Counted 12:48 = recorded 15:48 - void 3:00
-      Pace: 1% more time per leg than a typical finisher
-      Leg  Controls   Time  Expected  Lost
-        1  start-31   2:00      2:00
-        2  31-32      4:00      4:00
-        3  32-33      3:00      3:00        void
-        4  33-34      6:00      6:00
-        5  34-finish  0:48      0:48
-
-      Onni Nieminen (Long)
-      Recorded 19:07 = clean run 17:07 + lost 2:00
-      Counted 15:52 = recorded 19:07 - void 3:15
-      Pace: 9% more time per leg than a typical finisher
-      Leg  Controls   Time  Expected  Lost
-        1  start-31   2:10      2:10
-        2  31-32      6:20      4:20  2:00
-        3  32-33      3:15      3:15        void
-        4  33-34      6:30      6:30
-        5  34-finish  0:52      0:52
-
-      Helmi Koski (Long)
-      Recorded 18:26 = clean run 18:26 + lost 0:00
-      Counted 14:56 = recorded 18:26 - void 3:30
-      Pace: 17% more time per leg than a typical finisher
-      Leg  Controls   Time  Expected  Lost
-        1  start-31   2:20      2:20
-        2  31-32      4:40      4:40
-        3  32-33      3:30      3:30        void
-        4  33-34      7:00      7:00
-        5  34-finish  0:56      0:56
-
+      """
+    expect shown.sheets[..5] == report_of("--void 32-33", quintet).sheets
+    expect shown.sheets[5..].join("\n\n") == """
       Ilmari Salo (Long)
       Did not finish
       Pace: 26% more time per leg than a typical finisher
@@ -1168,7 +1122,7 @@ test "a void leg that's run twice comes off both times" with scenarios {
 
 test "a club's table has counted times, and a disqualified finisher still follows" with scenarios {
   with_tool(() => {
-    expect printed("--void 31-32 --void 32-33 --club kr", exported_club_night()) == """
+    expect printed("--void 31-32 --void 32-33 --club kr", exported_quintet()) == """
       Course Long    Recorded  Counted  Lost  Clean
       Aino Virtanen     17:40     7:20  4:30  13:10
       Sanni Laine       15:48     8:48  0:00  15:48
