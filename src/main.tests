@@ -47,6 +47,13 @@ test "each failure has its message and exit code" with scenarios {
   })
 }
 
+test "--min-finishers can't be under three" with scenarios {
+  with_tool(() => {
+    result = run_command("--min-finishers 2", input: "A,start,31,finish\nAino,,2:00,5:00\n")
+    expect result.exit_code == 2 and result.stdout == "" and result.stderr.contains("min-finishers")
+  })
+}
+
 test "nothing is printed if Python gives the wrong number of paces" with scenarios {
   count = each(0, 7, 9)  // The race has 8 runners.
   paces: List<Pace?> = List.filled(count, Pace { factor: 1.0, field: 0 })

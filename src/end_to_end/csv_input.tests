@@ -1,7 +1,50 @@
 // Results that come as a CSV.
 import server/scenarios { CommandResult, run_command }
 import /src/main { printed, with_tool }
-import ./races { trio }
+import ./races { five, trio }
+
+// Aino's mistakes are the smallest that count: 15 seconds on leg 1, and 15% on leg 3.
+test "a Finnish spreadsheet has semicolons, dots, padding and commas in its names" with scenarios {
+  with_tool(() => {
+    input = "A 5,2 km;Start;31;32;33;34;35;100;Finish;;\r\n;;;;;;;;;;\r\n"
+      + five("R#;;1.00;2.00;7.00;12.00;16.00;20.00;21.00;;\r\n", "")
+      + "Mäki, Aino;; 1.15 ;2.15;8.00;13.00;17.00;21.00;22.00;;\r\n"
+    expect printed(`--runner "MÄKI, AINO"`, input) == """
+      Mäki, Aino (A 5,2 km)
+      Recorded 22:00 = clean run 21:00 + lost 1:00
+      Pace: the same as a typical finisher's
+      Leg  Controls    Time  Expected  Lost
+        1  start-31    1:15      1:00  0:15
+        2  31-32       1:00      1:00
+        3  32-33       5:45      5:00  0:45
+        4  33-34       5:00      5:00
+        5  34-35       4:00      4:00
+        6  35-100      4:00      4:00
+        7  100-finish  1:00      1:00
+      """
+  })
+}
+
+test "a file may have tabs, several dashes and times of over an hour" with scenarios {
+  with_tool(() => {
+    input = """
+      Ultra\tstart\t31\t32\t33\tfinish
+      Aino\t\t---\t40:00\t75:00\t1:20:00
+      R1\t\t20:00\t40:00\t1:15:00\t1:20:00
+      R2\t\t20:00\t40:00\t1:15:00\t1:20:00
+      R3\t\t20:00\t40:00\t1:15:00\t1:20:00
+      R4\t\t20:00\t40:00\t1:15:00\t1:20:00
+      """
+    expect printed("--runner Aino", input) == """
+      Aino (Ultra)
+      Recorded 1:20:00, with no estimate for any split
+      Leg  Controls    Time  Expected  Lost
+      1-2  start-32   40:00         ?     ?  no punch at 31; too few finishers
+        3  32-33      35:00         ?     ?  too few usable times
+        4  33-finish   5:00         ?     ?  too few usable times
+      """
+  })
+}
 
 test "a time of zero is a missing punch" with scenarios {
   with_tool(() => {
@@ -68,6 +111,22 @@ test "a repeated time is a missing punch, except at the finish" with scenarios {
         2  31-32     5:00      5:00
         3  32-33     4:00      4:00
       """
+  })
+}
+
+test "a time that goes backward is refused, and blank lines count toward its line" with scenarios {
+  with_tool(() => {
+    input = """
+      A,start,31,32,33,finish
+      Aino,,2:00,5:00,8:00,9:00
+
+      Eero,,2:10,5:00,2:10,9:45
+      """
+    expect run_command("", input: input) == CommandResult {
+      exit_code: 1,
+      stderr: "minutes: line 4: the time at 33 is earlier than the one before it"
+        + " (times count from the start)\n",
+    }
   })
 }
 

@@ -4,6 +4,37 @@ import /src/main { printed, report_of, with_tool }
 import /src/sample_exports { class, export, outcome, person }
 import ./races { five, rasti }
 
+test "courses with different starts don't share their first leg" with scenarios {
+  with_tool(() => {
+    input = """
+      A,start,31,32,33,100,finish
+      A1,,2:00,6:00,9:00,14:00,14:40
+      A2,,2:00,6:00,9:00,14:00,14:40
+      A3,,2:00,6:00,9:00,14:00,14:40
+      A4,,2:00,6:00,9:00,14:00,14:40
+      A5,,2:00,6:00,9:00,14:00,14:40
+      A6,,2:00,6:00,9:00,14:00,14:40
+      B,Start 2,31,32,33,100,finish
+      B1,,5:00,9:00,12:00,17:00,17:40
+      B2,,5:00,9:00,12:00,17:00,17:40
+      B3,,5:00,9:00,12:00,17:00,17:40
+      B4,,5:00,9:00,12:00,17:00,17:40
+      B5,,5:00,9:00,12:00,17:00,17:40
+      """
+    expect printed("--runner B1", input) == """
+      B1 (B)
+      Recorded 17:40 = clean run 17:40 + lost 0:00
+      Pace: the same as a typical finisher's
+      Leg  Controls    Time  Expected  Lost
+        1  start 2-31  5:00      5:00
+        2  31-32       4:00      4:00
+        3  32-33       3:00      3:00
+        4  33-100      5:00      5:00
+        5  100-finish  0:40      0:40
+      """
+  })
+}
+
 // Everyone runs evenly. C takes twice as long as A on the first leg, and 4/3 as long on the run-in.
 test "a course that's quick on the run-in loses nothing on another shared leg" with scenarios {
   with_tool(() => {
@@ -121,6 +152,57 @@ test "another runner's mistake doesn't get the winner marked as skipping control
         2  31-32      4:00      4:00
         3  32-33      4:00      4:00
       4-5  33-finish  1:12      1:12        no punch at 100
+      """
+  })
+}
+
+// Only J1 and J2 join A, B and C. Both Xs take 1:00 from control 100, as A does, while B takes
+// 0:30. D's X is in a group with C, where nobody else has that run-in.
+test "a runner is judged by their group's run-in, or by the shared one if it has too few times"
+    with scenarios {
+  with_tool(() => {
+    input = """
+      A,start,31,32,33,100,finish
+      {five("A#,,5:00,10:00,15:00,20:00,21:00")}
+      B,start,41,42,43,100,finish
+      B1,,5:00,10:00,15:00,20:00,20:30
+      B2,,5:00,10:00,15:00,20:00,20:30
+      B3,,5:00,10:00,15:00,20:00,20:30
+      B4,,5:00,10:00,15:00,20:00,20:30
+      B5,,5:00,10:00,15:00,20:00,20:30
+      B6,,5:00,10:00,15:00,20:00,20:30
+      B7,,5:00,10:00,15:00,20:00,20:30
+      B8,,5:00,10:00,15:00,20:00,20:30
+      X,,5:00,10:00,15:00,20:00,21:00
+      C,start,51,52,53,99,finish
+      {five("C#,,5:00,10:00,15:00,20:00,22:00")}
+      AB,start,31,32,42,43,100,finish
+      J1,,5:00,10:00,15:00,20:00,25:00,25:30
+      CB,start,51,52,42,43,100,finish
+      J2,,5:00,10:00,15:00,20:00,25:00,25:30
+      D,start,51,52,53,100,finish
+      X,,5:00,10:00,15:00,20:00,21:00
+      """
+    expect printed("--runner X", input) == """
+      X (B)
+      Recorded 21:00 = clean run 20:30 + lost 0:30
+      Pace: the same as a typical finisher's
+      Leg  Controls    Time  Expected  Lost
+        1  start-41    5:00      5:00
+        2  41-42       5:00      5:00
+        3  42-43       5:00      5:00
+        4  43-100      5:00      5:00
+        5  100-finish  1:00      0:30  0:30
+
+      X (D)
+      Recorded 21:00 = clean run 21:00 + lost 0:00, with no estimate for 1 split
+      Pace: the same as a typical finisher's
+      Leg  Controls    Time  Expected  Lost
+        1  start-51    5:00      5:00
+        2  51-52       5:00      5:00
+        3  52-53       5:00      5:00
+        4  53-100      5:00         ?     ?  too few finishers
+        5  100-finish  1:00      1:00
       """
   })
 }

@@ -221,6 +221,48 @@ test "a void leg with a missing punch is never given a time" with scenarios {
   })
 }
 
+test "counted times need no estimates, nor a punch between two void legs" with scenarios {
+  with_tool(() => {
+    input = """
+      A,start,31,32,33,finish
+      Aino,,-,4:00,7:00,8:00
+      Eero,,2:00,-,9:00,10:30
+      Onni,,2:30,5:00,8:00,9:30
+      """
+    expect printed("--void 31-32 --void 32-33", input) == """
+      Course A  Recorded  Counted  Lost  Clean
+      Eero         10:30     3:30     ?      ?  missing punch
+      Onni          9:30     4:00     ?      ?
+      Aino          8:00        ?     ?      ?  missing punch
+
+      Aino (A)
+      Recorded 8:00, with no estimate for any split
+      Counted time unknown: a void leg has a missing punch
+      Leg  Controls   Time  Expected  Lost
+      1-2  start-32   4:00         ?     ?  void in part; no punch at 31; too few finishers
+        3  32-33      3:00         ?     ?  void; too few finishers
+        4  33-finish  1:00         ?     ?  too few finishers
+
+      Eero (A)
+      Recorded 10:30, with no estimate for any split
+      Counted 3:30 = recorded 10:30 - void 7:00
+      Leg  Controls   Time  Expected  Lost
+        1  start-31   2:00         ?     ?  too few finishers
+      2-3  31-33      7:00         ?     ?  void; no punch at 32; too few finishers
+        4  33-finish  1:30         ?     ?  too few finishers
+
+      Onni (A)
+      Recorded 9:30, with no estimate for any split
+      Counted 4:00 = recorded 9:30 - void 5:30
+      Leg  Controls   Time  Expected  Lost
+        1  start-31   2:30         ?     ?  too few finishers
+        2  31-32      2:30         ?     ?  void; too few finishers
+        3  32-33      3:00         ?     ?  void; too few finishers
+        4  33-finish  1:30         ?     ?  too few finishers
+      """
+  })
+}
+
 test "a time that was set aside isn't used for a void leg" with scenarios {
   with_tool(() => {
     input = exported_quintet().replace("<Time>360</Time>", "<Time>9999</Time>")
