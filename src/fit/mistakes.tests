@@ -1,9 +1,27 @@
 // A runner's mistake isn't charged to anyone else.
 import random
 import /src/estimates { for_race }
-import /src/runs { Leg, Run }
+import /src/runs { Run }
 import /src/samples
-import ./even_races { Plan, chained_race, fork_position, overlapping_courses, planned_race }
+import ./even_races { Plan, chained_race, fork_position, forked_race, overlapping_race }
+
+// Returns one course's runs, each with at most one mistake, which may be too small to count. They
+// crowd onto a few legs in a row, so most may go wrong on one or another, but under half on each.
+fn with_crowded_mistakes(edit rng: random.Rng, plans: [Plan]) -> List<Run> {
+  leg_count = plans[0].legs.size
+  first_trap = if rng.chance(0.5) { 0 } else { rng.below(leg_count) }
+  traps = rng.between(2, 4)
+  var mistakes = List.filled(leg_count, 0), actual = copy plans
+  for edit plan in actual {
+    position = (first_trap + rng.below(traps)) % leg_count
+    if 2 * (mistakes[position] + 1) < plans.size {
+      mistakes[position] += 1
+      plan.legs[position] += rng.between(15, 600)
+    }
+  }
+
+  actual.map(plan => plan.run())
+}
 
 // Each runner on the forked course has a fork of their own, and both courses begin with start-31.
 test "a mistake on a forked course is found, and isn't blamed on another course" {
@@ -19,14 +37,12 @@ test "a mistake on a forked course is found, and isn't blamed on another course"
 
 test "a lone mistake moves nobody's expected times, whoever makes it" (seed: u64) {
   var rng = random.new(seed)
-  plans = planned_race(edit rng)
+  plans = forked_race(edit rng)
   for _ in 0..3 {
     var actual = copy plans
     edit unlucky = actual[rng.below(actual.size)]
     position = if rng.chance(0.5) { 0 } else { rng.below(unlucky.legs.size) }
-
-    // This is over both 15% and 15 seconds, so it's a mistake.
-    unlucky.legs[position] += unlucky.legs[position] / 5 + rng.between(30, 600)
+    unlucky.plant_mistake(edit rng, position)
 
     race = actual.map(plan => plan.run())
     for runner, estimate in for_race(race, 3) {
@@ -47,47 +63,23 @@ test "a lone mistake on a small course that joins two others is charged to nobod
 ) {
   var rng = random.new(seed)
   sizes = [rng.between(3, 7), rng.between(1, 2), rng.between(3, 7), rng.between(0, 7)]
-  plans = chained_race(edit rng, sizes, [6; 4]).map(runner => runner.plan)
+  plans = chained_race(edit rng, sizes, [6; 4])
   unlucky = sizes[0]
-  for position, seconds in plans[unlucky].legs {
+  for position in 0..plans[unlucky].legs.size {
     var actual = copy plans
-    actual[unlucky].legs[position] += seconds / 5 + rng.between(30, 600)
+    actual[unlucky].plant_mistake(edit rng, position)
     for runner, estimate in for_race(actual.map(plan => plan.run()), 3) {
       expect runner == unlucky or estimate.lost == 0
     }
   }
 }
 
-// The mistakes crowd onto a few legs in a row, so most of a course may go wrong on one or another.
 test "no clean split is charged while fewer than half of a course go wrong on any leg" (seed: u64) {
   var rng = random.new(seed)
   for _ in 0..10 {
-    var plans = List<Plan>(), race = List<Run>(), difficulties = Map<Leg, Int>()
-    for route in overlapping_courses(edit rng) {
-      course = samples.course(route)
-      typical = List.filled_by(course.controls.size - 1, position => {
-        difficulties.get_or_insert(course.leg(position), rng.between(30, 400))
-      })
-
-      size = rng.between(5, 9)
-      course_pace = rng.between(70, 200)
-      first_trap = if rng.chance(0.5) { 0 } else { rng.below(typical.size) }
-      traps = rng.between(2, 4)
-      var mistakes = List.filled(typical.size, 0)
-      for _ in 0..size {
-        pace = course_pace + rng.between(0, 60)
-        var times = typical.map(seconds => seconds * pace / 100)
-        plans.push(Plan { codes: route, legs: times, missed: [] })
-        position = (first_trap + rng.below(traps)) % times.size
-        if 2 * (mistakes[position] + 1) < size {
-          mistakes[position] += 1
-          times[position] += rng.between(15, 600)
-        }
-
-        race.push(samples.run(route, times))
-      }
-    }
-
+    courses = overlapping_race(edit rng)
+    plans = courses.flat_map(course => course)
+    race = courses.flat_map(course => with_crowded_mistakes(edit rng, course))
     for runner, estimate in for_race(race, 5) {
       for position, judged in estimate.splits {
         expect judged.verdict is :expected(_)

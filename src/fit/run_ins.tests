@@ -23,8 +23,8 @@ test "the other legs decide how paces compare, however few runners join the cour
   var rng = random.new(seed)
   sizes = [rng.between(3, 7), rng.between(1, 5), rng.between(3, 7), rng.between(3, 7)]
   run_ins = List.filled_by(4, _ => rng.between(4, 12))
-  runners = chained_race(edit rng, sizes, run_ins)
-  all = for_race(runners.map(runner => runner.plan.run()), 3)
+  plans = chained_race(edit rng, sizes, run_ins)
+  all = for_race(plans.map(plan => plan.run()), 3)
   for estimate in all {
     for judged in before_run_in(estimate) {
       leg = estimate.run.course.leg(judged.split.from)
@@ -35,14 +35,14 @@ test "the other legs decide how paces compare, however few runners join the cour
   }
 
   scales =
-    List.filled_by(sizes[..3].sum(), i => (all[i].pace?.factor else 0.0) / F64(runners[i].pace))
+    List.filled_by(sizes[..3].sum(), i => (all[i].pace?.factor else 0.0) / F64(plans[i].pace))
   expect scales.all(scale => (scale / scales[0] - 1.0).abs() < 1e-6)
 }
 
 test "a course's speed on the run-in moves no other expected time, in an uneven race" (seed: u64) {
   var rng = random.new(seed)
   sizes = [rng.between(1, 7), rng.between(3, 7), rng.between(1, 7), rng.between(0, 7)]
-  var plans = chained_race(edit rng, sizes, [2; 4]).map(runner => runner.plan)
+  var plans = chained_race(edit rng, sizes, [2; 4])
   for edit plan in plans {
     for edit seconds in plan.legs {
       seconds += rng.below(seconds / 8) + if rng.chance(0.2) { rng.between(30, 300) } else { 0 }
@@ -87,12 +87,12 @@ test "courses that one or two runners join are each judged by their own run-in" 
   var rng = random.new(seed)
   sizes = [rng.between(3, 7), rng.between(1, 2), rng.between(3, 7), rng.between(3, 7)]
   run_ins = List.filled_by(4, _ => rng.between(4, 30))
-  plans = chained_race(edit rng, sizes, run_ins).map(runner => runner.plan)
+  plans = chained_race(edit rng, sizes, run_ins)
   courses = plans.group_by(plan => plan.codes).values()
   others = [0, 2, 3].flat_map(index => with_failed_punch(courses[index]))
-  for position, seconds in courses[1][0].legs {
+  for position in 0..courses[1][0].legs.size {
     var joiners = copy courses[1]
-    joiners[0].legs[position] += seconds / 5 + rng.between(30, 600)
+    joiners[0].plant_mistake(edit rng, position)
     all = for_race(others + joiners.map(plan => plan.run()), 3)
     for estimate in all[..others.size] {
       expect estimate.clean_time == estimate.run.recorded_time()
@@ -108,11 +108,7 @@ test "courses that one or two runners join are each judged by their own run-in" 
 // Only run-ins join the first course to the others, and one runner's time on 99-finish has a say.
 test "a mistake on a run-in that joins two courses moves nobody else's expected times" {
   others = ["31 32 33 100", "41 42 43 100", "41 42 43 99"].flat_map(route => {
-    with_failed_punch(List.filled(5, Plan {
-      codes: route,
-      legs: [300, 300, 300, 30, 60],
-      missed: [],
-    }))
+    with_failed_punch(List.filled(5, Plan { codes: route, legs: [300, 300, 300, 30, 60] }))
   })
 
   lost = samples.run("31 32 33 99", [300, 300, 300, 30, 360])
