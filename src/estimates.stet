@@ -3,7 +3,7 @@
 must only panic explicitly
 
 import ./finishers
-import ./fitter { Difficulty, Field, Fit, FitFailed, Pace }
+import ./fitter { Difficulty, Fit, FitFailed, Network, Pace }
 import ./runs { Leg, Run, Split }
 import ./times { Seconds }
 
@@ -127,14 +127,14 @@ spec fn has_difficulties(run: Run, split: Split, difficulties: Map<Leg, Difficul
     and every position in split.from..split.to { difficulties.has(run.course.leg(position)) }
 }
 
-spec fn is_in_field(run: Run, split: Split, field: Field, evidence: Evidence) -> Bool {
+spec fn is_in_network(run: Run, split: Split, network: Network, evidence: Evidence) -> Bool {
   split.to < run.punches.size and every position in split.from..split.to {
-    evidence.difficulties.get(run.course.leg(position)) is some(leg) and leg.field == field
+    evidence.difficulties.get(run.course.leg(position)) is some(leg) and leg.network == network
   }
 }
 
 // The sum of the difficulties of the legs between two positions, in running order. A run-in counts
-// as it does in the runner's own set of courses.
+// as it does in the runner's own group.
 spec fn total_difficulty(run: Run, from: Size, to: Size, pace: Pace, evidence: Evidence) -> F64 {
   if to <= from or to >= run.punches.size { return 0.0 }
   earlier = total_difficulty(run, from, to - 1, pace, evidence)
@@ -148,7 +148,7 @@ spec fn due_verdict(run: Run, split: Split, pace: Pace?, evidence: Evidence) -> 
   if not has_finishers(run, split, evidence) { return :too_few_finishers }
   if not has_difficulties(run, split, evidence.difficulties) { return :no_difficulty }
   own_pace = pace else return :no_pace
-  if not is_in_field(run, split, own_pace.field, evidence) { return :not_comparable }
+  if not is_in_network(run, split, own_pace.network, evidence) { return :not_comparable }
   expected = own_pace.factor * total_difficulty(run, split.from, split.to, own_pace, evidence)
   :expected(try Seconds.of(try expected.round().to_int()))
 }
@@ -279,7 +279,7 @@ fn judge(run: Run, split: Split, pace: Pace?, evidence: Evidence) -> Verdict {
 
     leg = run.course.leg(position)
     difficulty = evidence.difficulties.get(leg) else panic("each leg has a difficulty")
-    if difficulty.field != known_pace.field { return :not_comparable }
+    if difficulty.network != known_pace.network { return :not_comparable }
     total += known_pace.run_ins.get(leg) else difficulty.seconds
   }
 

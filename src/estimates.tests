@@ -12,12 +12,12 @@ fn among_others(run: Run) -> Estimate {
 
 fn Estimate.losses(self) -> List<Int> { @splits.map(judged => judged.lost()) }
 
-fn pace_of(factor: Positive) -> Pace { Pace { factor, field: 0 } }
+fn pace_of(factor: Positive) -> Pace { Pace { factor, network: 0 } }
 
-// Gives the course's first legs these difficulties, in the same field as pace_of's.
+// Gives the course's first legs these difficulties, in the same network as pace_of's.
 fn difficulties_of(route: Str, seconds: [Positive]) -> Map<Leg, Difficulty> {
   Map.of_pairs(List.filled_by(seconds.size, position => {
-    (samples.course(route).leg(position), Difficulty { seconds: seconds[position], field: 0 })
+    (samples.course(route).leg(position), Difficulty { seconds: seconds[position], network: 0 })
   }))
 }
 
@@ -112,7 +112,7 @@ test "an expected time is the runner's own pace times its legs' sum, rounded onc
   expect verdicts[2] == [:no_pace, :no_pace, :no_pace]
 }
 
-test "a set's own run-in comes before the shared one, in a merged split too" {
+test "a group's own run-in comes before the shared one, in a merged split too" {
   difficulties = difficulties_of("31", [100.0, 50.0])
   own = Pace { ..pace_of(2.0), run_ins: Map.of_pairs([(samples.course("31").leg(1), 10.0)]) }
   Fitter.fit.answer_next(:ok(Fit { paces: [pace_of(2.0), own, own], difficulties }))
@@ -123,7 +123,7 @@ test "a set's own run-in comes before the shared one, in a merged split too" {
     == [:expected(100), :expected(20), :expected(220)]
 }
 
-test "one leg in another field leaves a split with no estimate, but the other reasons come first" {
+test "one leg in another network leaves a split with no estimate, but the other reasons come first" {
   (least, fitted_legs, has_pace, verdict) = each(
     (2, 2, false, Verdict.too_few_finishers),
     (1, 2, true, Verdict.no_difficulty),
@@ -131,7 +131,7 @@ test "one leg in another field leaves a split with no estimate, but the other re
     (1, 3, true, Verdict.not_comparable),
   )
   var difficulties = difficulties_of("31 32", List.filled(fitted_legs, 60.0))
-  difficulties[samples.course("31 32").leg(each(0, 1))] = Difficulty { seconds: 60.0, field: 1 }
+  difficulties[samples.course("31 32").leg(each(0, 1))] = Difficulty { seconds: 60.0, network: 1 }
   pace: Pace? = if has_pace { pace_of(1.0) } else { none }
   Fitter.fit.answer_next(:ok(Fit { paces: [pace, pace], difficulties }))
 

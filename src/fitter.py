@@ -68,19 +68,19 @@ def fit(runners: list[Runner], min_finishers: int, min_legs: int) -> Fit:
     finishers = {runner: entry for runner, entry in enumerate(entries) if entry.is_finished}
     evidence = with_run_ins_apart(usable_evidence(finishers, min_finishers, min_legs))
     groups = list(firm_groups(evidence))
-    difficulties, field_of, loose_groups = {}, {}, []
-    for field, (its_runners, guess, loose) in enumerate(linked_fields(groups)):
-        fitted = fit_field([evidence[runner] for runner in its_runners], guess)
+    difficulties, network_of, loose_groups = {}, {}, []
+    for network, (its_runners, guess, loose) in enumerate(linked_networks(groups)):
+        fitted = fit_network([evidence[runner] for runner in its_runners], guess)
         difficulties |= fitted
-        field_of |= dict.fromkeys(fitted, field)
+        network_of |= dict.fromkeys(fitted, network)
         loose_groups += loose
 
     # Those who gave up had no say in the difficulties, but are measured against them. They join no
-    # fields, so they may have legs in several, each on a scale of its own.
-    homes = [home_of(entry, field_of) for entry in entries]
+    # networks, so they may have legs in several, each on a scale of its own.
+    homes = [home_of(entry, network_of) for entry in entries]
     paces = {}
     for runner, entry in enumerate(entries):
-        measured = entry.on({leg for leg in entry.legs() if leg in field_of and field_of[leg] == homes[runner]})
+        measured = entry.on({leg for leg in entry.legs() if leg in network_of and network_of[leg] == homes[runner]})
         if len(measured.timings) >= min_legs:
             paces[runner] = pace_of(evidence.get(runner, measured), difficulties, clean_mean)
 
@@ -91,7 +91,7 @@ def fit(runners: list[Runner], min_finishers: int, min_legs: int) -> Fit:
             Pace(paces[runner], home, run_ins.get(runner, {})) if runner in paces else None
             for runner, home in enumerate(homes)
         ],
-        {Leg(*leg): Difficulty(difficulties[leg], field) for leg, field in field_of.items() if not is_course_copy(leg)},
+        {Leg(*leg): Difficulty(difficulties[leg], network) for leg, network in network_of.items() if not is_course_copy(leg)},
     )
 
 
@@ -185,11 +185,11 @@ def pace_so_far(paces):
     return min(paces) if len(paces) == 2 else median(paces)
 
 
-def linked_fields(groups):
-    """Yields each field of runners that shared legs join, with a guess at their legs' difficulties.
+def linked_networks(groups):
+    """Yields each network of runners that shared legs join, with a guess at their legs' difficulties.
 
-    The next group to join is always the one that shares the most runners with the field. So a run-in
-    only brings in a group when no runner can. Each field also comes with its loose groups: all of its
+    The next group to join is always the one that shares the most runners with the network. So a run-in
+    only brings in a group when no runner can. Each network also comes with its loose groups: all of its
     groups if any of them joined loosely, and otherwise none.
     """
     groups_with = defaultdict(list)  # For each runner, and each run-in.
@@ -201,7 +201,7 @@ def linked_fields(groups):
     for first in range(len(groups)):
         if first in joined:
             continue
-        field, shared, waiting = Group({}, {}, {}), Counter(), [(0, first)]
+        network, shared, waiting = Group({}, {}, {}), Counter(), [(0, first)]
         members, is_loose = [], False
         while waiting:
             _, index = heappop(waiting)
@@ -210,45 +210,45 @@ def linked_fields(groups):
             joined.add(index)
             group = groups[index]
             members.append(group)
-            is_loose |= joins_loosely(field, group)
-            join(field, group, 1.0 if index == first else scale_between(field, group))
+            is_loose |= joins_loosely(network, group)
+            join(network, group, 1.0 if index == first else scale_between(network, group))
             for link in [*group.paces, *group.run_ins]:
                 for other in groups_with.pop(link, []):
                     shared[other] += link in group.paces
                     heappush(waiting, (-shared[other], other))
-        yield field.paces.keys(), field.guess, members if is_loose else []
+        yield network.paces.keys(), network.guess, members if is_loose else []
 
 
-def joins_loosely(field, group):
-    """Says whether one runner's mistake could make the group and the field disagree about a run-in."""
-    runners = sum(runner in field.paces for runner in group.paces)
-    run_ins = sum(leg in field.run_ins for leg in group.run_ins)
+def joins_loosely(network, group):
+    """Says whether one runner's mistake could make the group and the network disagree about a run-in."""
+    runners = sum(runner in network.paces for runner in group.paces)
+    run_ins = sum(leg in network.run_ins for leg in group.run_ins)
     return runners < QUORUM if runners else run_ins > 1
 
 
-def scale_between(field, group):
-    """Returns the factor that puts a group's difficulties on the field's scale.
+def scale_between(network, group):
+    """Returns the factor that puts a group's difficulties on the network's scale.
 
     The runners that they share decide it. The run-in only votes if there are none, or they're split.
     """
     votes = [
-        median_low(own) / median_low(field.paces[runner])  # Of two paces, the slower has the mistake.
+        median_low(own) / median_low(network.paces[runner])  # Of two paces, the slower has the mistake.
         for runner, own in group.paces.items()
-        if runner in field.paces
+        if runner in network.paces
     ]
-    by_run_in = [field.run_ins[leg] / own for leg, own in group.run_ins.items() if leg in field.run_ins]
+    by_run_in = [network.run_ins[leg] / own for leg, own in group.run_ins.items() if leg in network.run_ins]
     if by_run_in and (not votes or median_high(votes) > median_low(votes) * CLEAN_FACTOR):
         votes.append(median(by_run_in))
     return median(votes)
 
 
-def join(field, group, scale):
+def join(network, group, scale):
     for leg, difficulty in group.guess.items():
-        field.guess[leg] = difficulty * scale
+        network.guess[leg] = difficulty * scale
     for runner, own in group.paces.items():
-        field.paces.setdefault(runner, []).extend(pace / scale for pace in own)
+        network.paces.setdefault(runner, []).extend(pace / scale for pace in own)
     for leg, difficulty in group.run_ins.items():
-        field.run_ins.setdefault(leg, difficulty * scale)
+        network.run_ins.setdefault(leg, difficulty * scale)
 
 
 def own_run_ins(groups, entries, paces):
@@ -274,9 +274,9 @@ def is_go_between(entry, group):
     return entry.has_rare_run_in and not entry.legs() <= group.guess.keys()
 
 
-def home_of(entry, set_of):
-    """Returns the set of legs that has most of a runner's timings. In a tie, it has the earliest of them."""
-    counts = Counter(set_of[leg] for leg, _ in entry.timings if leg in set_of)
+def home_of(entry, owner_of):
+    """Returns the group or network that has most of a runner's timings, or in a tie the earliest."""
+    counts = Counter(owner_of[leg] for leg, _ in entry.timings if leg in owner_of)
     return max(counts, key=counts.get, default=None)
 
 
@@ -298,7 +298,7 @@ def run_in_standards(runners, entries, paces):
     return {leg: clean_mean(times) for leg, times in times_on.items() if len(times) >= QUORUM}
 
 
-def fit_field(entries, guess):
+def fit_network(entries, guess):
     """Returns the difficulties, scaled so that the geometric mean of these runners' paces is 1.
 
     Medians come first, since the size of a mistake doesn't move them. But mistakes only ever add

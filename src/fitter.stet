@@ -15,20 +15,20 @@ pub data Runner { course: Course, is_finished: Bool, timings: List<Timing> }
 
 pub type Positive = F64 where 0.0 < it <= F64.max_value()
 
-// A field is a set of legs that finishers join together, through run-ins too. Each has a scale of
-// its own, so a pace in one says nothing about a leg in another.
-pub type Field = Size
+// A network is all the legs that finishers join together, through run-ins too. Each has a scale
+// of its own, so a pace in one says nothing about a leg in another.
+pub type Network = Size
 
-// A leg takes `seconds` at a pace of 1 in its field.
-pub data Difficulty { seconds: Positive, field: Field }
+// A leg takes `seconds` at a pace of 1 in its network.
+pub data Difficulty { seconds: Positive, network: Network }
 
 pub data Pace {
-  // 1 is the pace of a typical finisher in this field, and 1.2 takes 20% longer.
+  // 1 is the pace of a typical finisher in this network, and 1.2 takes 20% longer.
   factor: Positive,
-  field: Field,
+  network: Network,
 
-  // Where too few runners join two sets of courses, each set has its own difficulty for a run-in.
-  // These are for the runner's set, and they come before the Fit's.
+  // The run-ins for which this runner's group has its own difficulty, to use in place of the Fit's.
+  // run_in_standards in fitter.py says when it does.
   run_ins: Map<Leg, Positive> = Map(),
 }
 

@@ -56,7 +56,7 @@ test "--min-finishers can't be under three" with scenarios {
 
 test "nothing is printed if Python gives the wrong number of paces" with scenarios {
   count = each(0, 7, 9)  // The race has 8 runners.
-  paces: List<Pace?> = List.filled(count, Pace { factor: 1.0, field: 0 })
+  paces: List<Pace?> = List.filled(count, Pace { factor: 1.0, network: 0 })
   Fitter.fit.answer_next(:ok(Fit { paces, difficulties: Map() }))
   with_tool(() => {
     expect run_command("race.csv") == CommandResult {

@@ -239,7 +239,7 @@ test "a merged split on legs that nothing joins to the runner's has no estimate"
   })
 }
 
-test "a runner who gave up is measured on the earlier of two sets that tie" with scenarios {
+test "a runner who gave up is measured on the earlier of two networks that tie" with scenarios {
   with_tool(() => {
     sheet = sheet_of_even("31,32,33,41,42,43,99", "6:00,12:00,18:00,24:00,30:00,36:00,42:00,-")
     expect sheet == """

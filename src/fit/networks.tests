@@ -10,7 +10,7 @@ fn digit_of(leg: Leg) -> u8? {
 }
 
 // The two courses share no leg, and one is three times as slow. The runner goes back and forth.
-test "a runner is measured on just one set of joined legs, whichever punches they missed" {
+test "a runner is measured on just one network, whichever punches they missed" {
   route = each("31 32 33 42 43 44", "41 42 31 32 33 34 44", "31 32 41 42 43 33 34")
   count = route.words().count() + 1
   missed = List.filled_by(count, index => index + 1).filter(_ => each(false, true))

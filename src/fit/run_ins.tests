@@ -132,8 +132,8 @@ test "a mistake on the run-in is found by its own course's standard" {
   expect for_race(race, 3).map(estimate => estimate.lost) == [30] + List.filled(8, 0)
 }
 
-// The joining runner goes wrong on their only leg in one set, and has the rest in the other.
-test "a joining runner's run-in counts for a set that would otherwise have too few" {
+// The joining runner goes wrong on their only leg in one group, and has the rest in the other.
+test "a joining runner's run-in counts for a group that would otherwise have too few" {
   times = [300, 300, 300, 60, 60]
   lost = each(
     samples.run("41 32 33 100", [1200, 300, 300, 60, 60]),
