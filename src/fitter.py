@@ -25,48 +25,68 @@ CLEAN_FACTOR = 1.15 - 1e-9
 QUORUM = 3
 
 
-@cache
-def interned(*parts):
-    """Returns the same tuple for equal parts, which makes the fit's many lookups quicker."""
-    return parts
+class LegKey(NamedTuple):
+    """A leg, as a tuple that sorts, and is quicker to hash than a Leg."""
+
+    origin: str
+    target: str
+    course: tuple[str, ...] = ()  # Only a course's own copy of a run-in has this.
+
+
+# This returns the same key each time for the same leg, which makes the fit's many lookups quicker.
+leg_key = cache(LegKey)
+
+Timings = list[tuple[LegKey, int]]  # Each has a leg and its seconds.
 
 
 class Entry(NamedTuple):
-    """A runner, with each leg as an (origin, target) tuple, which is quicker to hash than a Leg."""
+    """A runner, with their timings in running order."""
 
     course: tuple[str, ...]  # Its name, and then its controls.
     is_finished: bool
-    timings: list[tuple[tuple, int]]
-
-    # with_run_ins_apart sets these.
-    run_ins: list[tuple[tuple, int]] = []
-    has_rare_run_in: bool = False  # Too few ran it on this course to tell what's normal for them.
+    timings: Timings
 
     @staticmethod
     def of(runner: Runner) -> Entry:
-        timings = [(interned(timing.leg.origin, timing.leg.target), timing.seconds) for timing in runner.timings]
-        return Entry(interned(runner.course.name, *runner.course.controls), runner.is_finished, timings)
-
-    def legs(self) -> set[tuple]:
-        return {leg for leg, _ in self.timings}
+        timings = [(leg_key(timing.leg.origin, timing.leg.target), timing.seconds) for timing in runner.timings]
+        return Entry((runner.course.name, *runner.course.controls), runner.is_finished, timings)
 
     def on(self, legs) -> Entry:
         """Returns this runner with only their timings on these legs."""
         return self._replace(timings=[timing for timing in self.timings if timing[0] in legs])
 
 
+class Evidence(NamedTuple):
+    """What one finisher tells the fit.
+
+    A slow course may be nearly as quick as a fast one from the last control, so the run-in mustn't
+    say how their paces compare. It can still compare runners on one course, unless that's small. So
+    toward a pace, it counts as a copy that no other course shares.
+    """
+
+    pace_timings: Timings  # The other legs, and then that copy, unless the course is small.
+    run_ins: Timings  # As the legs that all courses share.
+    is_on_small_course: bool  # Fewer than a quorum there have a time for the run-in.
+
+    def pace(self, difficulties, average):
+        paces = [seconds / difficulties[leg] for leg, seconds in self.pace_timings]
+        if self.is_on_small_course:  # The run-in is taken to be clean, so it still helps to outvote a mistake.
+            paces.append(median_low(paces))
+        return average(paces)
+
+
 class Group(NamedTuple):
     """Legs that enough runners tie to one scale, and a first guess on that scale."""
 
-    guess: dict[tuple, float]  # Each leg's difficulty.
+    guess: dict[LegKey, float]  # Each leg's difficulty.
     paces: dict[int, list[float]]  # For each runner, their pace on each of these legs that they ran.
-    run_ins: dict[tuple, float]  # The difficulty of those runners' run-ins.
+    run_ins: dict[LegKey, float]  # The difficulty of those runners' run-ins.
 
 
 def fit(runners: list[Runner], min_finishers: int, min_legs: int) -> Fit:
     entries = [Entry.of(runner) for runner in runners]
     finishers = {runner: entry for runner, entry in enumerate(entries) if entry.is_finished}
-    evidence = with_run_ins_apart(usable_evidence(finishers, min_finishers, min_legs))
+    evidence = evidence_from(usable_entries(finishers, min_finishers, min_legs))
     groups = list(firm_groups(evidence))
     difficulties, network_of, loose_groups = {}, {}, []
     for network, (its_runners, guess, loose) in enumerate(linked_networks(groups)):
@@ -77,12 +97,14 @@ def fit(runners: list[Runner], min_finishers: int, min_legs: int) -> Fit:
 
     # Those who gave up had no say in the difficulties, but are measured against them. They join no
     # networks, so they may have legs in several, each on a scale of its own.
-    homes = [home_of(entry, network_of) for entry in entries]
+    homes = [home_of(entry.timings, network_of) for entry in entries]
     paces = {}
     for runner, entry in enumerate(entries):
-        measured = entry.on({leg for leg in entry.legs() if leg in network_of and network_of[leg] == homes[runner]})
-        if len(measured.timings) >= min_legs:
-            paces[runner] = pace_of(evidence.get(runner, measured), difficulties, clean_mean)
+        measured = [(leg, seconds) for leg, seconds in entry.timings if leg in network_of and network_of[leg] == homes[runner]]
+        if runner in evidence:
+            paces[runner] = evidence[runner].pace(difficulties, clean_mean)
+        elif len(measured) >= min_legs:
+            paces[runner] = clean_mean([seconds / difficulties[leg] for leg, seconds in measured])
 
     excuse_slow_groups(groups, evidence, paces, difficulties)
     run_ins = dict(own_run_ins(loose_groups, evidence, paces))
@@ -91,14 +113,14 @@ def fit(runners: list[Runner], min_finishers: int, min_legs: int) -> Fit:
             Pace(paces[runner], home, run_ins.get(runner, {})) if runner in paces else None
             for runner, home in enumerate(homes)
         ],
-        {Leg(*leg): Difficulty(difficulties[leg], network) for leg, network in network_of.items() if not is_course_copy(leg)},
+        {Leg(leg.origin, leg.target): Difficulty(difficulties[leg], network) for leg, network in network_of.items() if not leg.course},
     )
 
 
-def usable_evidence(entries, min_finishers, min_legs):
+def usable_entries(entries, min_finishers, min_legs):
     """Drops legs with too few runners and runners with too few legs, until neither is left."""
     while True:
-        counts = Counter(leg for entry in entries.values() for leg in entry.legs())
+        counts = Counter(leg for entry in entries.values() for leg in legs_of(entry.timings))
         legs = {leg for leg, count in counts.items() if count >= min_finishers}
         trimmed = {runner: entry.on(legs) for runner, entry in entries.items()}
         kept = {runner: entry for runner, entry in trimmed.items() if len(entry.timings) >= min_legs}
@@ -107,47 +129,46 @@ def usable_evidence(entries, min_finishers, min_legs):
         entries = kept
 
 
-def with_run_ins_apart(entries):
-    """Returns the entries, with each run-in moved from their timings to their run_ins.
-
-    A slow course may be nearly as quick as a fast one from the last control, so the run-in mustn't
-    say how their paces compare. It can still compare runners on one course. So its place among the
-    timings goes to a copy that no other course shares, as the leg (origin, target, course).
-    """
+def evidence_from(entries):
+    """Returns each of these runners' Evidence. A run-in is a leg that ends at any of their finishes."""
     finishes = {entry.course[-1] for entry in entries.values()}
-    counts = Counter((leg, entry.course) for entry in entries.values() for leg in entry.legs() if leg[1] in finishes)
+    counts = Counter(
+        (leg, entry.course) for entry in entries.values() for leg in legs_of(entry.timings) if leg.target in finishes
+    )
 
-    def apart(entry):
-        run_ins = [(leg, seconds) for leg, seconds in entry.timings if leg[1] in finishes]
-        others = [timing for timing in entry.timings if timing[0][1] not in finishes]
+    def evidence_of(entry):
+        run_ins = [timing for timing in entry.timings if timing[0].target in finishes]
+        others = [timing for timing in entry.timings if timing[0].target not in finishes]
+
+        # Someone who has nothing but run-ins needs them for a pace, so their course never counts as small.
         if others and any(counts[leg, entry.course] < QUORUM for leg, _ in run_ins):
-            return entry._replace(timings=others, run_ins=run_ins, has_rare_run_in=True)
-        copies = [((*leg, entry.course), seconds) for leg, seconds in run_ins]
-        return entry._replace(timings=others + copies, run_ins=run_ins)
+            return Evidence(others, run_ins, is_on_small_course=True)
+        copies = [(leg_key(leg.origin, leg.target, entry.course), seconds) for leg, seconds in run_ins]
+        return Evidence(others + copies, run_ins, is_on_small_course=False)
 
-    return {runner: apart(entry) for runner, entry in entries.items()}
-
-
-def is_course_copy(leg):
-    return len(leg) == 3
+    return {runner: evidence_of(entry) for runner, entry in entries.items()}
 
 
-def firm_groups(entries):
+def legs_of(timings):
+    return {leg for leg, _ in timings}
+
+
+def firm_groups(evidence):
     """Yields groups, so that each leg is in one. A runner may have legs in several."""
     times_on = defaultdict(list)
-    for runner, entry in entries.items():
-        for leg, seconds in entry.timings:
+    for runner, finisher in evidence.items():
+        for leg, seconds in finisher.pace_timings:
             times_on[leg].append((runner, seconds))
 
     reached = set()
     for leg in sorted(times_on, key=lambda leg: (-len(times_on[leg]), leg)):  # The file's order breaks no tie.
         if leg not in reached:
-            group = group_from(leg, entries, times_on, reached)
+            group = group_from(leg, evidence, times_on, reached)
             reached.update(group.guess)
             yield group
 
 
-def group_from(first_leg, entries, times_on, reached):
+def group_from(first_leg, evidence, times_on, reached):
     """Returns the group that grows from this leg, without the legs that others have reached.
 
     Rounds of medians can't mend a wrong scale between two sets of runners, such as two courses,
@@ -164,15 +185,16 @@ def group_from(first_leg, entries, times_on, reached):
         times = [seconds / pace_so_far(paces[runner]) for runner, seconds in times_on[leg] if runner in paces]
         guess[leg] = 1.0 if leg == first_leg else median_low(times)  # Mistakes only ever add time.
 
-        newcomers = [entries[runner] for runner in {runner for runner, _ in times_on[leg] if runner not in paces}]
-        for other, count in Counter(other for entry in newcomers for other in entry.legs()).items():
+        newcomers = {runner for runner, _ in times_on[leg] if runner not in paces}
+        their_legs = Counter(other for runner in newcomers for other in legs_of(evidence[runner].pace_timings))
+        for other, count in their_legs.items():
             witnesses[other] += count
             if witnesses[other] >= QUORUM:
                 heappush(waiting, (-witnesses[other], other))
         for runner, seconds in times_on[leg]:
             paces.setdefault(runner, []).append(seconds / guess[leg])
 
-    run_ins = run_in_times(entries, {runner: pace_so_far(own) for runner, own in paces.items()})
+    run_ins = run_in_times(evidence, {runner: pace_so_far(own) for runner, own in paces.items()})
     return Group(guess, paces, {leg: clean_mean(times) for leg, times in run_ins.items()})
 
 
@@ -251,7 +273,7 @@ def join(network, group, scale):
         network.run_ins.setdefault(leg, difficulty * scale)
 
 
-def own_run_ins(groups, entries, paces):
+def own_run_ins(groups, evidence, paces):
     """Yields each of these groups' runners, with the run-ins' difficulties among their own group.
 
     The scale between loose groups may rest on one runner's mistake, so one group's times on a run-in
@@ -259,87 +281,84 @@ def own_run_ins(groups, entries, paces):
     """
     group_of = {leg: index for index, group in enumerate(groups) for leg in group.guess}
     for index, group in enumerate(groups):
-        own = [runner for runner in group.paces if home_of(entries[runner], group_of) == index]
-        insiders = [runner for runner in own if not is_go_between(entries[runner], group)]
+        own = [runner for runner in group.paces if home_of(evidence[runner].pace_timings, group_of) == index]
+        insiders = [runner for runner in own if not is_go_between(evidence[runner], group)]
 
         # The group's other runners only count where its insiders are too few.
-        standards = run_in_standards(group.paces, entries, paces) | run_in_standards(insiders, entries, paces)
-        difficulties = {Leg(*leg): standard for leg, standard in standards.items()}
+        standards = run_in_standards(group.paces, evidence, paces) | run_in_standards(insiders, evidence, paces)
+        difficulties = {Leg(leg.origin, leg.target): standard for leg, standard in standards.items()}
         for runner in own:
             yield runner, difficulties
 
 
-def is_go_between(entry, group):
+def is_go_between(finisher, group):
     """Says whether a runner is on a small course that joins this group to another."""
-    return entry.has_rare_run_in and not entry.legs() <= group.guess.keys()
+    return finisher.is_on_small_course and not legs_of(finisher.pace_timings) <= group.guess.keys()
 
 
-def home_of(entry, owner_of):
+def home_of(timings, owner_of):
     """Returns the group or network that has most of a runner's timings, or in a tie the earliest."""
-    counts = Counter(owner_of[leg] for leg, _ in entry.timings if leg in owner_of)
+    counts = Counter(owner_of[leg] for leg, _ in timings if leg in owner_of)
     return max(counts, key=counts.get, default=None)
 
 
-def excuse_slow_groups(groups, entries, paces, difficulties):
+def excuse_slow_groups(groups, evidence, paces, difficulties):
     """Raises a run-in's shared difficulty wherever a whole group would lose time on it.
 
     The scale between two groups may rest on one runner's mistake, which would make everyone in one
     of them look slow on the run-in. This protects those whose own group gives it no difficulty.
     """
     for group in groups:
-        for leg, standard in run_in_standards(group.paces, entries, paces).items():
+        for leg, standard in run_in_standards(group.paces, evidence, paces).items():
             if standard > difficulties[leg] * CLEAN_FACTOR:
                 difficulties[leg] = standard
 
 
-def run_in_standards(runners, entries, paces):
+def run_in_standards(runners, evidence, paces):
     """Returns each run-in's difficulty among just these runners, if enough of them have a time for it."""
-    times_on = run_in_times(entries, {runner: paces[runner] for runner in runners})
+    times_on = run_in_times(evidence, {runner: paces[runner] for runner in runners})
     return {leg: clean_mean(times) for leg, times in times_on.items() if len(times) >= QUORUM}
 
 
-def fit_network(entries, guess):
+def fit_network(finishers, guess):
     """Returns the difficulties, scaled so that the geometric mean of these runners' paces is 1.
 
     Medians come first, since the size of a mistake doesn't move them. But mistakes only ever add
     time, so a median is still a little slow, and the last rounds leave the mistakes out.
     """
-    paces = [pace_of(entry, guess, median) for entry in entries]
-    paces, _ = polish(entries, paces, median, MAX_MEDIAN_ROUNDS)
-    paces, difficulties = polish(entries, paces, clean_mean, MAX_CLEAN_ROUNDS)
+    paces = [finisher.pace(guess, median) for finisher in finishers]
+    paces, _ = polish(finishers, paces, median, MAX_MEDIAN_ROUNDS)
+    paces, difficulties = polish(finishers, paces, clean_mean, MAX_CLEAN_ROUNDS)
     scale = geometric_mean(paces)
     return {leg: difficulty * scale for leg, difficulty in difficulties.items()}
 
 
-def polish(entries, paces, average, max_rounds):
+def polish(finishers, paces, average, max_rounds):
     """Fits difficulties and paces in turn, starting from these paces, and returns both."""
     for _ in range(max_rounds):
-        difficulties = {leg: average(times) for leg, times in times_at_unit_pace(entries, paces).items()}
-        previous, paces = paces, [pace_of(entry, difficulties, average) for entry in entries]
+        difficulties = {leg: average(times) for leg, times in times_at_unit_pace(finishers, paces).items()}
+        previous, paces = paces, [finisher.pace(difficulties, average) for finisher in finishers]
         if all(abs(new / old - 1) < TOLERANCE for old, new in zip(previous, paces)):
             break
     return paces, difficulties
 
 
-def times_at_unit_pace(entries, paces):
+def times_at_unit_pace(finishers, paces):
     """Returns each leg's times, with each runner's pace divided out."""
     times = defaultdict(list)
-    for entry, pace in zip(entries, paces):
-        for leg, seconds in entry.timings + entry.run_ins:
+    for finisher, pace in zip(finishers, paces):
+        for leg, seconds in finisher.pace_timings + finisher.run_ins:
             times[leg].append(seconds / pace)
     return times
 
 
-def run_in_times(entries, paces):
+def run_in_times(evidence, paces):
     """Returns each run-in's times at unit pace, for just the runners who are keys of `paces`."""
-    return times_at_unit_pace([entries[runner]._replace(timings=[]) for runner in paces], paces.values())
-
-
-def pace_of(entry, difficulties, average):
-    paces = [seconds / difficulties[leg] for leg, seconds in entry.timings]
-    if entry.has_rare_run_in:  # It's taken to be clean, so that it still helps to outvote a mistake.
-        paces.append(median_low(paces))
-    return average(paces)
+    times = defaultdict(list)
+    for runner, pace in paces.items():
+        for leg, seconds in evidence[runner].run_ins:
+            times[leg].append(seconds / pace)
+    return times
 
 
 def clean_mean(values):
