@@ -78,22 +78,69 @@ class Evidence(NamedTuple):
 class Group(NamedTuple):
     """Legs that enough runners tie to one scale, and a first guess on that scale."""
 
+    number: int  # Groups are numbered from 0, in the order that they're found.
     guess: dict[LegKey, float]  # Each leg's difficulty.
     paces: dict[int, list[float]]  # For each runner, their pace on each of these legs that they ran.
     run_ins: dict[LegKey, float]  # The difficulty of those runners' run-ins.
+
+
+class Network:
+    """Groups that runners or run-ins join, and a first guess on one scale for them all."""
+
+    def __init__(self):
+        self.groups: list[Group] = []
+        self.is_loose = False  # The scale between some of its groups may rest on one runner's mistake.
+
+        # These are as in a Group, but on the network's scale.
+        self.guess: dict[LegKey, float] = {}
+        self.paces: dict[int, list[float]] = {}
+        self.run_ins: dict[LegKey, float] = {}
+
+    def add(self, group):
+        scale = self.scale_for(group) if self.groups else 1.0
+        self.is_loose |= self.joins_loosely(group)
+        self.groups.append(group)
+        for leg, difficulty in group.guess.items():
+            self.guess[leg] = difficulty * scale
+        for runner, own in group.paces.items():
+            self.paces.setdefault(runner, []).extend(pace / scale for pace in own)
+        for leg, difficulty in group.run_ins.items():
+            self.run_ins.setdefault(leg, difficulty * scale)
+
+    def joins_loosely(self, group):
+        """Says whether one runner's mistake could make the group and the network disagree about a run-in."""
+        runners = sum(runner in self.paces for runner in group.paces)
+        run_ins = sum(leg in self.run_ins for leg in group.run_ins)
+        return runners < QUORUM if runners else run_ins > 1
+
+    def scale_for(self, group):
+        """Returns the factor that puts a group's difficulties on the network's scale.
+
+        The runners that they share decide it. The run-in only votes if there are none, or they're split.
+        """
+        votes = [
+            median_low(own) / median_low(self.paces[runner])  # Of two paces, the slower has the mistake.
+            for runner, own in group.paces.items()
+            if runner in self.paces
+        ]
+        by_run_in = [self.run_ins[leg] / own for leg, own in group.run_ins.items() if leg in self.run_ins]
+        if by_run_in and (not votes or median_high(votes) > median_low(votes) * CLEAN_FACTOR):
+            votes.append(median(by_run_in))
+        return median(votes)
 
 
 def fit(runners: list[Runner], min_finishers: int, min_legs: int) -> Fit:
     entries = [Entry.of(runner) for runner in runners]
     finishers = {runner: entry for runner, entry in enumerate(entries) if entry.is_finished}
     evidence = evidence_from(usable_entries(finishers, min_finishers, min_legs))
-    groups = list(firm_groups(evidence))
+    groups = firm_groups(evidence)
     difficulties, network_of, loose_groups = {}, {}, []
-    for network, (its_runners, guess, loose) in enumerate(linked_networks(groups)):
-        fitted = fit_network([evidence[runner] for runner in its_runners], guess)
+    for number, network in enumerate(linked_networks(groups)):
+        fitted = fit_network([evidence[runner] for runner in network.paces], network.guess)
         difficulties |= fitted
-        network_of |= dict.fromkeys(fitted, network)
-        loose_groups += loose
+        network_of |= dict.fromkeys(fitted, number)
+        if network.is_loose:
+            loose_groups += network.groups
 
     # Those who gave up had no say in the difficulties, but are measured against them. They join no
     # networks, so they may have legs in several, each on a scale of its own.
@@ -154,21 +201,22 @@ def legs_of(timings):
 
 
 def firm_groups(evidence):
-    """Yields groups, so that each leg is in one. A runner may have legs in several."""
+    """Returns groups, so that each leg is in one. A runner may have legs in several."""
     times_on = defaultdict(list)
     for runner, finisher in evidence.items():
         for leg, seconds in finisher.pace_timings:
             times_on[leg].append((runner, seconds))
 
-    reached = set()
+    groups, reached = [], set()
     for leg in sorted(times_on, key=lambda leg: (-len(times_on[leg]), leg)):  # The file's order breaks no tie.
         if leg not in reached:
-            group = group_from(leg, evidence, times_on, reached)
+            group = group_from(len(groups), leg, evidence, times_on, reached)
             reached.update(group.guess)
-            yield group
+            groups.append(group)
+    return groups
 
 
-def group_from(first_leg, evidence, times_on, reached):
+def group_from(number, first_leg, evidence, times_on, reached):
     """Returns the group that grows from this leg, without the legs that others have reached.
 
     Rounds of medians can't mend a wrong scale between two sets of runners, such as two courses,
@@ -195,7 +243,7 @@ def group_from(first_leg, evidence, times_on, reached):
             paces.setdefault(runner, []).append(seconds / guess[leg])
 
     run_ins = run_in_times(evidence, {runner: pace_so_far(own) for runner, own in paces.items()})
-    return Group(guess, paces, {leg: clean_mean(times) for leg, times in run_ins.items()})
+    return Group(number, guess, paces, {leg: clean_mean(times) for leg, times in run_ins.items()})
 
 
 def pace_so_far(paces):
@@ -208,69 +256,36 @@ def pace_so_far(paces):
 
 
 def linked_networks(groups):
-    """Yields each network of runners that shared legs join, with a guess at their legs' difficulties.
+    """Yields networks, so that each group is in one.
 
     The next group to join is always the one that shares the most runners with the network. So a run-in
-    only brings in a group when no runner can. Each network also comes with its loose groups: all of its
-    groups if any of them joined loosely, and otherwise none.
+    only brings in a group when no runner can.
     """
-    groups_with = defaultdict(list)  # For each runner, and each run-in.
-    for index, group in enumerate(groups):
-        for link in [*group.paces, *group.run_ins]:
-            groups_with[link].append(index)
+    groups_of_runner, groups_of_run_in = defaultdict(list), defaultdict(list)
+    for group in groups:
+        for runner in group.paces:
+            groups_of_runner[runner].append(group.number)
+        for leg in group.run_ins:
+            groups_of_run_in[leg].append(group.number)
 
     joined = set()
-    for first in range(len(groups)):
-        if first in joined:
+    for first in groups:
+        if first.number in joined:
             continue
-        network, shared, waiting = Group({}, {}, {}), Counter(), [(0, first)]
-        members, is_loose = [], False
+        network, shared_runners, waiting = Network(), Counter(), [(0, first.number)]
         while waiting:
-            _, index = heappop(waiting)
-            if index in joined:
+            _, number = heappop(waiting)
+            if number in joined:
                 continue
-            joined.add(index)
-            group = groups[index]
-            members.append(group)
-            is_loose |= joins_loosely(network, group)
-            join(network, group, 1.0 if index == first else scale_between(network, group))
-            for link in [*group.paces, *group.run_ins]:
-                for other in groups_with.pop(link, []):
-                    shared[other] += link in group.paces
-                    heappush(waiting, (-shared[other], other))
-        yield network.paces.keys(), network.guess, members if is_loose else []
-
-
-def joins_loosely(network, group):
-    """Says whether one runner's mistake could make the group and the network disagree about a run-in."""
-    runners = sum(runner in network.paces for runner in group.paces)
-    run_ins = sum(leg in network.run_ins for leg in group.run_ins)
-    return runners < QUORUM if runners else run_ins > 1
-
-
-def scale_between(network, group):
-    """Returns the factor that puts a group's difficulties on the network's scale.
-
-    The runners that they share decide it. The run-in only votes if there are none, or they're split.
-    """
-    votes = [
-        median_low(own) / median_low(network.paces[runner])  # Of two paces, the slower has the mistake.
-        for runner, own in group.paces.items()
-        if runner in network.paces
-    ]
-    by_run_in = [network.run_ins[leg] / own for leg, own in group.run_ins.items() if leg in network.run_ins]
-    if by_run_in and (not votes or median_high(votes) > median_low(votes) * CLEAN_FACTOR):
-        votes.append(median(by_run_in))
-    return median(votes)
-
-
-def join(network, group, scale):
-    for leg, difficulty in group.guess.items():
-        network.guess[leg] = difficulty * scale
-    for runner, own in group.paces.items():
-        network.paces.setdefault(runner, []).extend(pace / scale for pace in own)
-    for leg, difficulty in group.run_ins.items():
-        network.run_ins.setdefault(leg, difficulty * scale)
+            joined.add(number)
+            group = groups[number]
+            network.add(group)
+            by_runner = [other for runner in group.paces for other in groups_of_runner.pop(runner, [])]
+            by_run_in = [other for leg in group.run_ins for other in groups_of_run_in.pop(leg, [])]
+            shared_runners.update(by_runner)
+            for other in {*by_runner, *by_run_in}:
+                heappush(waiting, (-shared_runners[other], other))
+        yield network
 
 
 def own_run_ins(groups, evidence, paces):
