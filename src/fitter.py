@@ -1,4 +1,14 @@
-"""Fits seconds = pace * difficulty to a race's leg times, for fitter.stet."""
+"""Fits seconds = pace * difficulty to a race's leg times, for fitter.stet.
+
+1. The finishers' usable times become the evidence.
+2. Legs that a quorum of runners tie together form a group, with a first guess at their difficulties.
+3. Groups that any runner or run-in joins form a network, on one scale.
+4. Each network's paces and difficulties are fitted in turn, starting from that guess.
+5. run_in_standards decides which difficulty each runner's run-in is judged by.
+6. Everyone who wasn't evidence is measured against the fit.
+
+A runner is known by their index in the race.
+"""
 from __future__ import annotations
 
 from collections import Counter, defaultdict
@@ -133,35 +143,29 @@ def fit(runners: list[Runner], min_finishers: int, min_legs: int) -> Fit:
     entries = [Entry.of(runner) for runner in runners]
     finishers = {runner: entry for runner, entry in enumerate(entries) if entry.is_finished}
     evidence = evidence_from(usable_entries(finishers, min_finishers, min_legs))
-    groups = firm_groups(evidence)
-    difficulties, network_of, loose_groups = {}, {}, []
-    for number, network in enumerate(linked_networks(groups)):
-        fitted = fit_network([evidence[runner] for runner in network.paces], network.guess)
-        difficulties |= fitted
-        network_of |= dict.fromkeys(fitted, number)
-        if network.is_loose:
-            loose_groups += network.groups
 
-    # Those who gave up had no say in the difficulties, but are measured against them. They join no
-    # networks, so they may have legs in several, each on a scale of its own.
-    homes = [home_of(entry.timings, network_of) for entry in entries]
-    paces = {}
+    paces, difficulties, fitted, network_of = {}, {}, {}, {}
+    for number, network in enumerate(linked_networks(firm_groups(evidence))):
+        its_legs = fit_network([evidence[runner] for runner in network.paces], network.guess)
+        fitted |= its_legs
+        network_of |= dict.fromkeys(its_legs, number)
+
+        factors = {runner: evidence[runner].pace(its_legs, clean_mean) for runner in network.paces}
+        own, shared = run_in_standards(network, evidence, factors, its_legs)
+        for runner, factor in factors.items():
+            paces[runner] = Pace(factor, number, own.get(runner, {}))
+        for leg, seconds in by_stet_leg(its_legs | shared).items():
+            difficulties[leg] = Difficulty(seconds, number)
+
     for runner, entry in enumerate(entries):
-        measured = [(leg, seconds) for leg, seconds in entry.timings if leg in network_of and network_of[leg] == homes[runner]]
-        if runner in evidence:
-            paces[runner] = evidence[runner].pace(difficulties, clean_mean)
-        elif len(measured) >= min_legs:
-            paces[runner] = clean_mean([seconds / difficulties[leg] for leg, seconds in measured])
+        if runner not in evidence:
+            paces[runner] = measured_pace(entry, fitted, network_of, min_legs)
+    return Fit([paces[runner] for runner in range(len(entries))], difficulties)
 
-    excuse_slow_groups(groups, evidence, paces, difficulties)
-    run_ins = dict(own_run_ins(loose_groups, evidence, paces))
-    return Fit(
-        [
-            Pace(paces[runner], home, run_ins.get(runner, {})) if runner in paces else None
-            for runner, home in enumerate(homes)
-        ],
-        {Leg(leg.origin, leg.target): Difficulty(difficulties[leg], network) for leg, network in network_of.items() if not leg.course},
-    )
+
+def by_stet_leg(difficulties):
+    """Returns the difficulties with Legs for keys. The courses' copies of run-ins are only for the fit."""
+    return {Leg(leg.origin, leg.target): seconds for leg, seconds in difficulties.items() if not leg.course}
 
 
 def usable_entries(entries, min_finishers, min_legs):
@@ -288,53 +292,6 @@ def linked_networks(groups):
         yield network
 
 
-def own_run_ins(groups, evidence, paces):
-    """Yields each of these groups' runners, with the run-ins' difficulties among their own group.
-
-    The scale between loose groups may rest on one runner's mistake, so one group's times on a run-in
-    say nothing about another's. A run-in is left out if too few of the group have a time for it.
-    """
-    group_of = {leg: index for index, group in enumerate(groups) for leg in group.guess}
-    for index, group in enumerate(groups):
-        own = [runner for runner in group.paces if home_of(evidence[runner].pace_timings, group_of) == index]
-        insiders = [runner for runner in own if not is_go_between(evidence[runner], group)]
-
-        # The group's other runners only count where its insiders are too few.
-        standards = run_in_standards(group.paces, evidence, paces) | run_in_standards(insiders, evidence, paces)
-        difficulties = {Leg(leg.origin, leg.target): standard for leg, standard in standards.items()}
-        for runner in own:
-            yield runner, difficulties
-
-
-def is_go_between(finisher, group):
-    """Says whether a runner is on a small course that joins this group to another."""
-    return finisher.is_on_small_course and not legs_of(finisher.pace_timings) <= group.guess.keys()
-
-
-def home_of(timings, owner_of):
-    """Returns the group or network that has most of a runner's timings, or in a tie the earliest."""
-    counts = Counter(owner_of[leg] for leg, _ in timings if leg in owner_of)
-    return max(counts, key=counts.get, default=None)
-
-
-def excuse_slow_groups(groups, evidence, paces, difficulties):
-    """Raises a run-in's shared difficulty wherever a whole group would lose time on it.
-
-    The scale between two groups may rest on one runner's mistake, which would make everyone in one
-    of them look slow on the run-in. This protects those whose own group gives it no difficulty.
-    """
-    for group in groups:
-        for leg, standard in run_in_standards(group.paces, evidence, paces).items():
-            if standard > difficulties[leg] * CLEAN_FACTOR:
-                difficulties[leg] = standard
-
-
-def run_in_standards(runners, evidence, paces):
-    """Returns each run-in's difficulty among just these runners, if enough of them have a time for it."""
-    times_on = run_in_times(evidence, {runner: paces[runner] for runner in runners})
-    return {leg: clean_mean(times) for leg, times in times_on.items() if len(times) >= QUORUM}
-
-
 def fit_network(finishers, guess):
     """Returns the difficulties, scaled so that the geometric mean of these runners' paces is 1.
 
@@ -367,6 +324,46 @@ def times_at_unit_pace(finishers, paces):
     return times
 
 
+def run_in_standards(network, evidence, paces, fitted):
+    """Decides what a network's run-ins are judged by. Returns each runner's own standards, and the shared ones.
+
+    The scale between two groups may rest on one runner's mistake, which would make everyone in one of
+    them look slow on the run-in. So the first of these that applies is a runner's standard:
+
+    1. In a loose network, it's the standard of their own group, which is the one with most of their legs.
+       That's set by its runners other than go-betweens, or failing a quorum of those, by all its runners.
+    2. Otherwise it's the shared one. That's the fitted difficulty, but it's raised to a group's standard
+       wherever that whole group would lose time.
+    """
+    own, shared = {}, {leg: fitted[leg] for leg in network.run_ins}
+    group_of = {leg: group.number for group in network.groups for leg in group.guess}
+
+    # One group's raise may leave the next with no need for one, so the order matters.
+    for group in sorted(network.groups, key=lambda group: group.number):
+        standards = standards_among(group.paces, evidence, paces)
+        for leg, standard in standards.items():
+            if standard > shared[leg] * CLEAN_FACTOR:
+                shared[leg] = standard
+
+        if network.is_loose:
+            homes = {runner: home_of(evidence[runner].pace_timings, group_of) for runner in group.paces}
+            members = [runner for runner, home in homes.items() if home == group.number]
+            insiders = [runner for runner in members if not is_go_between(evidence[runner], group)]
+            own |= dict.fromkeys(members, by_stet_leg(standards | standards_among(insiders, evidence, paces)))
+    return own, shared
+
+
+def is_go_between(finisher, group):
+    """Says whether a runner is on a small course that joins this group to another."""
+    return finisher.is_on_small_course and not legs_of(finisher.pace_timings) <= group.guess.keys()
+
+
+def standards_among(runners, evidence, paces):
+    """Returns each run-in's difficulty among just these runners, if they have a quorum of times for it."""
+    times_on = run_in_times(evidence, {runner: paces[runner] for runner in runners})
+    return {leg: clean_mean(times) for leg, times in times_on.items() if len(times) >= QUORUM}
+
+
 def run_in_times(evidence, paces):
     """Returns each run-in's times at unit pace, for just the runners who are keys of `paces`."""
     times = defaultdict(list)
@@ -374,6 +371,23 @@ def run_in_times(evidence, paces):
         for leg, seconds in evidence[runner].run_ins:
             times[leg].append(seconds / pace)
     return times
+
+
+def measured_pace(entry, fitted, network_of, min_legs):
+    """Returns the Pace of someone who had no say in the fit, or None if they have too few legs for one.
+
+    Such a runner, who may have given up, joins no legs. So they may have some in several networks, each
+    on a scale of its own, and they're measured on just one.
+    """
+    home = home_of(entry.timings, network_of)
+    paces = [seconds / fitted[leg] for leg, seconds in entry.timings if leg in fitted and network_of[leg] == home]
+    return Pace(clean_mean(paces), home, {}) if len(paces) >= min_legs else None
+
+
+def home_of(timings, owner_of):
+    """Returns the group or network that has most of a runner's timings, or in a tie the earliest."""
+    counts = Counter(owner_of[leg] for leg, _ in timings if leg in owner_of)
+    return max(counts, key=counts.get, default=None)
 
 
 def clean_mean(values):
