@@ -114,6 +114,11 @@ test "an export may follow a byte-order mark and white space, and is decoded as 
   expect results.parse(concat([before, letter, after else ""]))[0].name == "Eero Mäki"
 }
 
+test "an export loses only the byte-order mark that opens it" {
+  name = "Aino\n\u{feff}Aho"
+  expect results.parse(export([class("H21", [person(name, outcome("", "420"))])]))[0].name == name
+}
+
 test "a CSV may begin with other markup" {
   expect results.parse("<A>,start,finish\nAino,,9:45")[0].course.name == "<A>"
 }

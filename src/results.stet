@@ -5,7 +5,9 @@
 //     Aino Virtanen,10:00,2:10,-,9:45
 import csv
 import unicode
+import ./encodings
 import ./exports
+import ./repeats { DistinctRuns }
 import ./runs { Course, Run }
 import ./times { Seconds, TimeOfDay }
 
@@ -48,62 +50,14 @@ pub fn Problem.message(self) -> Text {
   }
 }
 
-// Nothing tells these two apart, and they have a punch, so they can't be two empty places.
-spec fn is_same_run(run: Run, other: Run) -> Bool {
-  unicode.name_key(run.name) == unicode.name_key(other.name)
-    and run.course == other.course
-    and run.start == other.start
-    and run.punches == other.punches
-    and any position in 1..run.punches.size { run.punches[position] is not none }
-}
-
-spec fn has_no_repeats(race: [Run]) -> Bool {
-  every later in 0..race.size {
-    every earlier in 0..later { not is_same_run(race[earlier], race[later]) }
-  }
-}
-
-// What tells one row from another.
-data RowKey { name: Text, course: Course, start: TimeOfDay?, punches: List<Seconds?> }
-
-// The runs that have been read so far, and the lines that they're on.
-type Rows { runs: List<Run> = [], lines: Map<RowKey, Size> = Map() }
-  claim every run in @runs {
-    unicode.name_key(run.name) returns _ and @lines.has(RowKey {
-      name: unicode.name_key(run.name),
-      course: run.course,
-      start: run.start,
-      punches: run.punches,
-    })
-  }
-
-  claim has_no_repeats(@runs)
-
-// If the run is a repeat, this leaves it out and returns the earlier one's line.
-fn Rows.add(edit self, take run: Run, line: Size) -> Size? {
-  name = unicode.name_key(run.name)
-  key = RowKey { name, course: run.course, start: run.start, punches: run.punches }
-  if run.last_punched > 0 and @lines.get(key) is some(earlier) { return earlier }
-  @lines[key] = line
-  @runs.push(run)
-  none
-}
-
-const byte_order_mark = "\u{feff}"
-
 // Returns the runs in the file's order.
 pub fn parse(bytes: [u8]) -> List<Run> {
   // **No run is counted twice.**
-  claim if succeeds { has_no_repeats(result) }
+  claim if succeeds { repeats.has_no_repeats(result) }
 
-  unmarked = bytes.strip_prefix(byte_order_mark) else bytes
-  rows = if is_export(unmarked) {
-    parse_export(decode(unmarked))
-  } else {
-    parse_csv(decode(without_row_marks(bytes)))
-  }
-
-  rows.runs
+  contents = encodings.after_mark(bytes) else bytes
+  race = if is_export(contents) { parse_export(contents) } else { parse_csv(contents) }
+  race.runs
 }
 
 fn is_export(bytes: [u8]) -> Bool {
@@ -111,28 +65,27 @@ fn is_export(bytes: [u8]) -> Bool {
   opening.starts_with("<?xml") or opening.starts_with("<ResultList")
 }
 
-fn parse_export(text: Str) -> Rows {
-  entries = exports.parse(text) catch e {
+fn parse_export(bytes: [u8]) -> DistinctRuns {
+  entries = exports.parse(encodings.decode(bytes)) catch e {
     fail BadLine { line: e.line, problem: :bad_export(e.problem) }
   }
 
-  var rows = Rows {}
+  var race = DistinctRuns()
   for entry in take entries {
-    if rows.add(entry.run, entry.line) is some(earlier) {
+    if race.add(entry.run, entry.line) is some(earlier) {
       fail BadLine { line: entry.line, problem: :repeated_runner(earlier) }
     }
   }
 
-  rows
+  race
 }
 
 // Excel begins a CSV with a byte-order mark, so in files that were joined, any row may have one.
-// They go before the file is decoded, since Windows-1252 would turn them into letters.
 fn without_row_marks(bytes: [u8]) -> List<u8> {
   var lines = List<List<u8>>(), is_in_quotes = false
   for line in bytes.split('\n') {
     var rest = line
-    while not is_in_quotes and rest.strip_prefix(byte_order_mark) is some(after) { rest = after }
+    while not is_in_quotes and encodings.after_mark(rest) is some(after) { rest = after }
     lines.push(rest)
     if line.count(byte => byte == '"') % 2 == 1 { is_in_quotes = not is_in_quotes }
   }
@@ -140,9 +93,10 @@ fn without_row_marks(bytes: [u8]) -> List<u8> {
   lines.join("\n")
 }
 
-fn parse_csv(text: Str) -> Rows {
+fn parse_csv(bytes: [u8]) -> DistinctRuns {
+  text = encodings.decode(without_row_marks(bytes))
   var reader = csv.reader(text, separator_of(text))
-  var rows = Rows {}, course: Frozen<Course>? = none
+  var race = DistinctRuns(), course: Frozen<Course>? = none
 
   while next_row(edit reader) is some(cells) {
     {
@@ -150,29 +104,14 @@ fn parse_csv(text: Str) -> Rows {
         course = Frozen.of(parse_heading(cells))
       } else {
         run = parse_run(cells, course else fail Problem.no_heading)
-        if rows.add(run, reader.line) is some(earlier) { fail Problem.repeated(earlier) }
+        if race.add(run, reader.line) is some(earlier) { fail Problem.repeated(earlier) }
       }
     } catch problem {
       fail BadLine { line: reader.line, problem }
     }
   }
 
-  rows
-}
-
-// Windows-1252 is Latin-1, but with these in place of the control characters from 0x80 to 0x9f.
-const windows_chars: List<Char> =
-  "€\u{fffd}‚ƒ„…†‡ˆ‰Š‹Œ\u{fffd}Ž\u{fffd}\u{fffd}‘’“”•–—˜™š›œ\u{fffd}žŸ".char_list()
-
-// Excel saves a Finnish CSV in Windows-1252.
-fn decode(bytes: [u8]) -> Text {
-  if bytes.utf8() is some(utf8) { return utf8 }
-  var text = ""
-  for byte in bytes {
-    text.push_char(if 0x80 <= byte <= 0x9f { windows_chars[byte - 0x80] } else { Char(byte) })
-  }
-
-  text
+  race
 }
 
 const separators: List<csv.Separator> = [',', ';', '\t']

@@ -158,6 +158,12 @@ test "a row is refused just when it's an earlier run again, however that's writt
   expect refused_line == if first == second { 7 } else { 0 }
 }
 
+test "of a repeat and a bad row, the earlier is the one that's refused" {
+  (repeat, bad) = ("Aino,,9:45", each("Eero,,9:4", "\"Eero,,9:45"))
+  file = "A,start,finish\nAino,,9:45\n" + each("{repeat}\n{bad}", "{bad}\n{repeat}")
+  expect parse(file) fails BadLine { line: 3, .. }
+}
+
 test "rows with no punches may repeat, even with a start" {
   expect parse("A,start,31,finish" + "\nVacant,10:00,0:00,-".repeat(2)).size == 2
 }
