@@ -3,6 +3,7 @@ import time
 import unicode
 import ./bad_times
 import ./elements { Element }
+import ./encodings
 import ./runs { Course, Details, Run }
 import ./times { Elapsed, Seconds, TimeOfDay }
 
@@ -42,10 +43,15 @@ const levels = 6
 
 const absent_statuses: List<Text> = ["DidNotStart", "DidNotEnter", "Cancelled", "Inactive"]
 
+pub fn is_export(bytes: [u8]) -> Bool {
+  opening = bytes.trim_start()
+  opening.starts_with("<?xml") or opening.starts_with("<ResultList")
+}
+
 // Returns the runs in the file's order.
-pub fn parse(text: Str) -> List<Entry> {
+pub fn parse(bytes: [u8]) -> List<Entry> {
   // A lone CR ends a line in XML, but an element's line only counts LFs.
-  with_lfs = text.replace("\r\n", "\n").replace("\r", "\n")
+  with_lfs = encodings.decode(bytes).replace("\r\n", "\n").replace("\r", "\n")
   root = elements.parse(with_lfs, levels) catch e {
     problem: Problem = if e.kind == :doctype { :has_doctype } else { :not_xml(e.kind.message) }
     fail Refusal { line: e.line, problem }
