@@ -5,8 +5,9 @@
 import csv
 import unicode
 import ./encodings
+import ./real_punches
 import ./runs { Course, Run }
-import ./times { Seconds, TimeOfDay }
+import ./times { Elapsed, Seconds, TimeOfDay }
 
 pub data Refusal { line: Size, problem: Problem }
 
@@ -167,33 +168,66 @@ fn parse_run(cells: [Text], course: Frozen<Course>) -> Run {
 
   if cells[0].is_empty() { fail Problem.no_name }
   start = parse_start(cells[1])
-  var punches: List<Seconds?> = [0], last_time: Seconds = 0
-  for position in 1..course.controls.size {
-    invariant punches.size == position and last_time == time_before(cells, position)
-    invariant every done in 1..position {
-      punches[done]
-        == if shows_no_punch(cells, done, course.controls.size - 1) {
-          none
-        } else {
-          times.parse_elapsed(cells[1 + done])
-        }
-    }
-
-    written = parse_punch(cells[1 + position], course.controls[position])
-
-    // Some timing programs write zero for a missing punch, or repeat the time before it.
-    is_finish = position == course.controls.size - 1
-    if written is some(time) and time != 0 and (time != last_time or is_finish) {
-      punches.push(time)
-      last_time = time
-    } else {
-      punches.push(none)
-    }
-  }
-
+  punches = parse_punches(cells, course)
   Run(cells[0], course, start, punches) catch e {
     fail Problem.out_of_order(course.controls[e.position])
   }
+}
+
+// Returns a punch for each control, from the start to the finish.
+fn parse_punches(cells: [Text], course: Course) -> List<Seconds?> {
+  require cells.size > course.controls.size
+
+  finish = course.controls.size - 1
+  var written = List<Int?>()
+  for position in 1..finish {
+    invariant written.size == position - 1 and is_read_from(written, cells)
+
+    written.push(parse_punch(cells[1 + position], course.controls[position]))
+  }
+
+  var punches: List<Seconds?> = [0]
+  for index, punch in real_punches.at_controls(written) {
+    invariant punches.size == index + 1
+    invariant every done in 1..=index {
+      if shows_no_punch(cells, done, finish) {
+        punches[done] is none
+      } else {
+        punches[done] is some(time)
+          and times.parse_elapsed(cells[1 + done]) == time
+          and time < 24 * 3600
+      }
+    }
+
+    proof times_before_agree(cells, written, index)
+    prove shows_no_punch(cells, index + 1, finish) == (punch is none)
+    punches.push(punch)
+  }
+
+  punches.push(real_punches.at_finish(parse_punch(cells[1 + finish], course.controls[finish])))
+  punches
+}
+
+// These are the times in the cells under the first controls.
+spec fn is_read_from(written: [Int?], cells: [Text]) -> Bool {
+  2 + written.size <= cells.size and every index in 0..written.size {
+    cell = cells[2 + index]
+    match written[index] {
+      some(time) => not is_missing(cell)
+        and times.parse_elapsed(cell) is some(parsed)
+        and time == parsed
+        and time < 24 * 3600
+      none => is_missing(cell)
+    }
+  }
+}
+
+// The last time before a control is the same, whether it's found in the cells or in their times.
+proof fn times_before_agree(cells: [Text], written: [Int?], index: Int) {
+  require is_read_from(written, cells) and 0 <= index <= written.size
+  claim real_punches.time_before(written, index) == time_before(cells, 1 + index)
+
+  if index > 0 { times_before_agree(cells, written, index - 1) }
 }
 
 fn parse_start(cell: Str) -> TimeOfDay? {
@@ -202,7 +236,7 @@ fn parse_start(cell: Str) -> TimeOfDay? {
   start
 }
 
-fn parse_punch(cell: Str, control: Str) -> Seconds? {
+fn parse_punch(cell: Str, control: Str) -> Elapsed? {
   if is_missing(cell) { return none }
   if times.parse_elapsed(cell) is some(time) and time < times.seconds_per_day { return time }
   if times.looks_elapsed(cell) { fail Problem.too_long(control, cell) }

@@ -4,6 +4,7 @@ import unicode
 import ./bad_times
 import ./elements { Element }
 import ./encodings
+import ./real_punches { shows_punch }
 import ./runs { Course, Details, Run }
 import ./times { Elapsed, Seconds, TimeOfDay }
 
@@ -147,19 +148,6 @@ fn read_run(
   }
 }
 
-// The last time other than zero that's written before this index, or else the start's.
-spec fn time_before(written: [Int?], index: Int) -> Int {
-  if index <= 0 or index > written.size { return 0 }
-  if written[index - 1] is some(seconds) and seconds != 0 { return seconds }
-  time_before(written, index - 1)
-}
-
-spec fn shows_punch(written: [Int?], index: Int) -> Bool {
-  written.get(index) is some(some(seconds))
-    and seconds != 0
-    and seconds != time_before(written, index)
-}
-
 // A run's punches, from its start to its finish, and the positions that were set aside.
 data Sifted { punches: List<Seconds?>, set_aside: List<Size> }
 
@@ -189,7 +177,7 @@ fn sift(written: [Int?], finish: Elapsed?) -> Sifted {
     }
   }
 
-  punched = real_punches(written)
+  punched = real_punches.at_controls(written)
   trusted = bad_times.trusted(punched, finish)
   var punches: List<Seconds?> = [0], set_aside = List<Size>()
   for index, punch in trusted {
@@ -202,27 +190,6 @@ fn sift(written: [Int?], finish: Elapsed?) -> Sifted {
 
   punches.push(finish)
   Sifted { punches, set_aside }
-}
-
-// As in a CSV, a time of zero is a missing punch, and so is one that repeats the last punch.
-fn real_punches(written: [Int?]) -> List<Int?> {
-  claim result.size == written.size and every i in 0..written.size {
-    result[i] == if shows_punch(written, i) { written[i] } else { none }
-  }
-
-  var punches = List<Int?>(), last_time = 0
-  for index, each in written {
-    invariant last_time == time_before(written, index)
-
-    if each is some(seconds) and seconds != 0 and seconds != last_time {
-      punches.push(seconds)
-      last_time = seconds
-    } else {
-      punches.push(none)
-    }
-  }
-
-  punches
 }
 
 fn name_of(runner: Element) -> Text {
@@ -268,7 +235,7 @@ fn read_finish(outcome: Element) -> Elapsed? {
   written = try given(outcome, "Time")
   finish = Elapsed.of(whole_seconds(written))
     else fail Refusal { line: written.line, problem: :bad_finish(written.text) }
-  if finish == 0 { none } else { finish }
+  real_punches.at_finish(finish)
 }
 
 fn read_time(split: Element) -> Int? { whole_seconds(try given(split, "Time")) }
