@@ -4,7 +4,7 @@ import unicode
 import ./estimates { Estimate, JudgedSplit }
 import ./packs { Stretch }
 import ./runs { Course, Run }
-import ./times
+import ./times { Seconds }
 import ./voids { Voids }
 
 // After a mass start, a runner can have hundreds of companions.
@@ -33,7 +33,7 @@ pub fn overview(all: [Estimate], chosen: [Size], voids: Voids) -> Text {
       alignments.insert(counted_column, :right)
     }
 
-    for runner in runners.sorted_by(runner => finishing_order(all[runner], voids)) {
+    for runner in runners.sorted_by(runner => rank_of(all[runner], voids).sort_key()) {
       var row = overview_row(all[runner])
       if not voids.legs.is_empty() {
         row.insert(counted_column, counted_cell(all[runner].run, voids))
@@ -60,21 +60,35 @@ spec fn may_have_run_it_all(estimate: Estimate) -> Bool {
   }
 }
 
-// An unknown counted time can't be compared with a known one, so it comes after them all.
-fn finishing_order(estimate: Estimate, voids: Voids) -> (Bool, Bool, Bool, Int) {
+// A table's rows are in order of these fields. An unknown counted time can't be compared with a
+// known one, so it comes after them all, and then `time` is the recorded time.
+data Rank { standing: Standing, has_unknown_time: Bool, time: Seconds }
+
+fn Rank.sort_key(self) -> (Int, Bool, Int) { (Int(@standing), @has_unknown_time, @time) }
+
+// The parts of a table, from the top.
+type Standing = placed | unplaced | did_not_finish
+
+fn rank_of(estimate: Estimate, voids: Voids) -> Rank {
   // **A finisher who missed two controls in a row is only placed if their time shows no shortcut.**
   // Nobody else loses their place, unless they skipped controls or were disqualified.
-  claim result.0 == not estimate.run.is_finished()
+  claim (result.standing == :did_not_finish) == not estimate.run.is_finished()
   claim if estimate.run.is_finished() {
-    result.1 == (estimate.run.details.is_disqualified or not may_have_run_it_all(estimate))
+    (result.standing == :unplaced)
+      == (estimate.run.details.is_disqualified or not may_have_run_it_all(estimate))
   }
 
-  recorded = estimate.run.recorded_time() else return (true, false, false, 0)
+  recorded = estimate.run.recorded_time()
+    else return Rank { standing: :did_not_finish, has_unknown_time: true, time: 0 }
   is_unplaced = estimate.has_skipped_controls()
     or estimate.has_unjudged_gap()
     or estimate.run.details.is_disqualified
   counted = voids.counted_time(estimate.run)
-  (false, is_unplaced, counted is none, counted else recorded)
+  Rank {
+    standing: if is_unplaced { :unplaced } else { :placed },
+    has_unknown_time: counted is none,
+    time: counted else recorded,
+  }
 }
 
 fn counted_cell(run: Run, voids: Voids) -> Text {
