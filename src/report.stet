@@ -10,8 +10,49 @@ import ./voids { Voids }
 // After a mass start, a runner can have hundreds of companions.
 const max_names = 4
 
-// With --void, a table has this column just after Recorded.
-const counted_column = 2
+// What a runner's table row and sheet say about their run as a whole.
+type Outcome =
+  | did_not_finish
+  | skipped_controls(recorded: Seconds)
+  | no_estimates(recorded: Seconds)
+  | estimated(recorded: Seconds, clean: Seconds)
+
+fn outcome_of(estimate: Estimate) -> Outcome {
+  recorded = estimate.run.recorded_time() else return :did_not_finish
+  clean = estimate.clean_time else return :skipped_controls(recorded)
+  if unjudged_count(estimate) == estimate.splits.size { return :no_estimates(recorded) }
+  :estimated(recorded, clean)
+}
+
+// The cells of one line in a course's table.
+data TableRow {
+  name: Text,
+  recorded: Text,
+  counted: Text = "",
+  lost: Text = "",
+  clean: Text = "",
+  remarks: Text = "",
+}
+
+table Column | alignment: unicode.Align {
+  runner     | :left
+  recorded   | :right
+  counted    | :right
+  lost       | :right
+  clean      | :right
+  remarks    | :left
+}
+
+fn TableRow.cell(self, column: Column) -> Text {
+  match column {
+    :runner => @name
+    :recorded => @recorded
+    :counted => @counted
+    :lost => @lost
+    :clean => @clean
+    :remarks => @remarks
+  }
+}
 
 // Returns a table of the chosen runners on each course, with its finishers in order of their
 // counted times, which are their recorded times if no leg is void. Those who skipped controls, may
@@ -23,26 +64,14 @@ pub fn overview(all: [Estimate], chosen: [Size], voids: Voids) -> Text {
     by_course.get_or_insert(all[runner].run.course.name, []).push(runner)
   }
 
+  columns = Column.all.filter(column => column != :counted or not voids.legs.is_empty())
   var tables = List<Text>()
   for name, runners in by_course {
     if runners.is_empty() { continue }
-    var rows: List<List<Text>> = [["Course {name}", "Recorded", "Lost", "Clean"]]
-    var alignments: List<unicode.Align> = [:left, :right, :right, :right]
-    if not voids.legs.is_empty() {
-      rows[0].insert(counted_column, "Counted")
-      alignments.insert(counted_column, :right)
-    }
-
-    for runner in runners.sorted_by(runner => rank_of(all[runner], voids).sort_key()) {
-      var row = overview_row(all[runner])
-      if not voids.legs.is_empty() {
-        row.insert(counted_column, counted_cell(all[runner].run, voids))
-      }
-
-      rows.push(row)
-    }
-
-    tables.push(unicode.format_table(rows, alignments))
+    ranked = runners.sorted_by(runner => rank_of(all[runner], voids).sort_key())
+    rows = [heading_row(name)] + ranked.map(runner => overview_row(all[runner], voids))
+    cells = rows.map(row => columns.map(column => row.cell(column)))
+    tables.push(unicode.format_table(cells, columns.map(column => column.alignment)))
   }
 
   tables.join("\n")
@@ -91,22 +120,45 @@ fn rank_of(estimate: Estimate, voids: Voids) -> Rank {
   }
 }
 
-fn counted_cell(run: Run, voids: Voids) -> Text {
-  if not run.is_finished() { return "" }
-  times.format(voids.counted_time(run) else return "?")
+fn heading_row(course_name: Str) -> TableRow {
+  TableRow {
+    name: "Course {course_name}",
+    recorded: "Recorded",
+    counted: "Counted",
+    lost: "Lost",
+    clean: "Clean",
+  }
 }
 
-fn overview_row(estimate: Estimate) -> List<Text> {
-  name = estimate.run.name
-  recorded = estimate.run.recorded_time() else return [name, "-", "", "", "did not finish"]
-
-  figures: List<Text> = match estimate.clean_time {
-    none => ["", ""]
-    some(_) if unjudged_count(estimate) == estimate.splits.size => ["?", "?"]
-    some(clean) => [times.format(estimate.lost), times.format(clean)]
+fn overview_row(estimate: Estimate, voids: Voids) -> TableRow {
+  match outcome_of(estimate) {
+    :did_not_finish => TableRow {
+      name: estimate.run.name,
+      recorded: "-",
+      remarks: "did not finish",
+    }
+    :skipped_controls(recorded) => finisher_row(estimate, recorded, voids)
+    :no_estimates(recorded) => TableRow {
+      ..finisher_row(estimate, recorded, voids),
+      lost: "?",
+      clean: "?",
+    }
+    :estimated(recorded, clean) => TableRow {
+      ..finisher_row(estimate, recorded, voids),
+      lost: times.format(estimate.lost),
+      clean: times.format(clean),
+    }
   }
+}
 
-  [name, times.format(recorded)] + figures + [finisher_remarks(estimate).join("; ")]
+// Fills the cells that every finisher has.
+fn finisher_row(estimate: Estimate, recorded: Seconds, voids: Voids) -> TableRow {
+  TableRow {
+    name: estimate.run.name,
+    recorded: times.format(recorded),
+    counted: voids.counted_time(estimate.run).map(time => times.format(time)) else "?",
+    remarks: finisher_remarks(estimate).join("; "),
+  }
 }
 
 fn finisher_remarks(estimate: Estimate) -> List<Text> {
@@ -154,15 +206,18 @@ pub fn bad_time_warnings(run: Run) -> List<Text> {
 }
 
 fn total(estimate: Estimate) -> Text {
-  recorded = estimate.run.recorded_time() else return "Did not finish"
-
-  sum = "Recorded {times.format(recorded)}"
-  clean = estimate.clean_time else return "{sum}, with no clean time: skipped controls"
-  unjudged = unjudged_count(estimate)
-  if unjudged == estimate.splits.size { return "{sum}, with no estimate for any split" }
-
-  caveat = if unjudged == 0 { "" } else { ", with {no_estimate_for(unjudged)}" }
-  "{sum} = clean run {times.format(clean)} + lost {times.format(estimate.lost)}{caveat}"
+  match outcome_of(estimate) {
+    :did_not_finish => "Did not finish"
+    :skipped_controls(recorded) =>
+      "Recorded {times.format(recorded)}, with no clean time: skipped controls"
+    :no_estimates(recorded) => "Recorded {times.format(recorded)}, with no estimate for any split"
+    :estimated(recorded, clean) => {
+      sum = "clean run {times.format(clean)} + lost {times.format(estimate.lost)}"
+      unjudged = unjudged_count(estimate)
+      caveat = if unjudged == 0 { "" } else { ", with {no_estimate_for(unjudged)}" }
+      "Recorded {times.format(recorded)} = {sum}{caveat}"
+    }
+  }
 }
 
 // Only a finisher whose course has a void leg gets this line.
