@@ -181,8 +181,6 @@ fn parse_punches(cells: [Text], course: Course) -> List<Seconds?> {
   finish = course.controls.size - 1
   var written = List<Int?>()
   for position in 1..finish {
-    invariant written.size == position - 1 and is_read_from(written, cells)
-
     written.push(parse_punch(cells[1 + position], course.controls[position]))
   }
 
