@@ -35,16 +35,18 @@ CLEAN_FACTOR = 1.15 - 1e-9
 QUORUM = 3
 
 
-class LegKey(NamedTuple):
-    """A leg, as a tuple that sorts, and is quicker to hash than a Leg."""
+@cache
+class LegKey:
+    """A leg. The cache makes just one key for each, so the fit's many lookups go by identity, which is quick."""
 
-    origin: str
-    target: str
-    course: tuple[str, ...] = ()  # Only a course's own copy of a run-in has this.
+    def __init__(self, origin: str, target: str, course: tuple[str, ...] = ()):
+        self.origin = origin
+        self.target = target
+        self.course = course  # Only a course's own copy of a run-in has one.
 
+    def __lt__(self, other):
+        return (self.origin, self.target, self.course) < (other.origin, other.target, other.course)
 
-# This returns the same key each time for the same leg, which makes the fit's many lookups quicker.
-leg_key = cache(LegKey)
 
 Timings = list[tuple[LegKey, int]]  # Each has a leg and its seconds.
 
@@ -58,7 +60,7 @@ class Entry(NamedTuple):
 
     @staticmethod
     def of(runner: Runner) -> Entry:
-        timings = [(leg_key(timing.leg.origin, timing.leg.target), timing.seconds) for timing in runner.timings]
+        timings = [(LegKey(timing.leg.origin, timing.leg.target), timing.seconds) for timing in runner.timings]
         return Entry((runner.course.name, *runner.course.controls), runner.is_finished, timings)
 
     def on(self, legs) -> Entry:
@@ -194,7 +196,7 @@ def evidence_from(entries):
         # Someone who has nothing but run-ins needs them for a pace, so their course never counts as small.
         if others and any(counts[leg, entry.course] < QUORUM for leg, _ in run_ins):
             return Evidence(others, run_ins, is_on_small_course=True)
-        copies = [(leg_key(leg.origin, leg.target, entry.course), seconds) for leg, seconds in run_ins]
+        copies = [(LegKey(leg.origin, leg.target, entry.course), seconds) for leg, seconds in run_ins]
         return Evidence(others + copies, run_ins, is_on_small_course=False)
 
     return {runner: evidence_of(entry) for runner, entry in entries.items()}
