@@ -1,17 +1,33 @@
 # Where the Minutes Went
 
-`minutes` estimates the time that each orienteer lost to navigation mistakes, from everyone's punch
-times. It separates a runner's pace from each leg's difficulty, and gives each runner their losses
-by leg, a time for a clean run, and the stretches where they had company.
+`minutes` is a command for an orienteering club. After a race, it reads everyone's time at each control,
+and estimates how much time each runner lost to navigation mistakes. It tells a mistake from general
+slowness by separating each runner's pace from each leg's difficulty. Every runner gets their losses by
+leg, a time for a clean run, and the stretches where they had company.
 
-Building it needs Python 3.11 or later and a C compiler. Keep the folder minutes.foreign, which has
+## Running it
+Building it needs Stet, Python 3.11 or later and a C compiler. Keep the folder minutes.foreign, which has
 the Python, beside the program.
 
     stet build -o tmp/minutes
     tmp/minutes examples/club_night.csv
+
+The report begins with a table for each course, in order of recorded time. This is the first:
+
+    Course Long        Recorded  Lost  Clean
+    Eero Korhonen         24:33  0:28  24:05
+    Sanni Laine           25:09  0:00  25:09
+    Veikko Hämäläinen     29:26  0:00  29:26  missing punch
+    Aino Virtanen         30:58  4:24  26:34
+    Onni Nieminen         32:31  4:57  27:34
+    Helmi Mäkinen         33:41  0:00  33:41
+    Ilmari Heikkinen          -               did not finish
+
+A sheet for every runner follows the tables. To print just one runner's sheet, give their name:
+
     tmp/minutes examples/club_night.csv --runner "Aino Virtanen"
 
-The first run prints a table for each course, and a sheet for every runner. The second prints one:
+It shows that Aino's one mistake cost her 4:24, on the way from control 32 to control 33.
 
     Aino Virtanen (Long)
     Recorded 30:58 = clean run 26:34 + lost 4:24
@@ -26,13 +42,37 @@ The first run prints a table for each course, and a sheet for every runner. The 
       7  36-100      1:58      1:57
       8  100-finish  0:29      0:29
 
-`--club NAME` prints only one club's table rows and sheets, which are the same as in the full report.
-It takes the club's name or short name, in any case, and needs an export, since a CSV has no clubs.
-With `--runner` too, both have to match.
+It has four options.
+
+- `--runner NAME` prints no tables, and only the sheets of the runners with that name, in any case.
+- `--club NAME` prints only one club's table rows and sheets, which are the same as in the full report,
+  and in the same order. It takes the club's name or short name, in any case, and needs an export, since
+  a CSV has no clubs. With `--runner` too, both have to match.
+- `--void LEG` takes a leg off everyone's time, as [Voiding a leg](#voiding-a-leg) describes.
+- `--min-finishers N` sets how many finishers a leg needs for an estimate. It's 5 by default, and at least 3.
 
 It exits with 1 if the results are malformed or can't be fitted, 2 for a bad argument, an unreadable
 file, a runner or club that nobody matches or a void leg that's on nobody's course, and 3 if the
 output couldn't be written.
+
+## Reading the report
+- A **punch** is a runner's time at a control. A **leg** goes from one control to the next, and the
+  **run-in** is the leg that ends at the finish.
+- A **split** is the time from one of a runner's punches to their next. If a punch is missing, the legs on
+  either side become one **merged split**, since nothing shows how its time was divided.
+- A **typical finisher** runs at the average (the geometric mean) of the finishers' paces, over all the
+  courses that shared legs join together. A leg's **difficulty** is how long they'd take on it with no mistake.
+- A runner's **pace** is how long they take on a clean leg, compared with a typical finisher. Their
+  **expected time** for a split is their pace times the difficulty of its legs.
+- A split is a **mistake** if it's at least 15 seconds and 15% over its expected time. All of that
+  excess is **lost**, and the **clean time** is the recorded time less those losses.
+- A split with **no estimate** shows `?`, and a remark says why. It counts toward the clean time just as
+  it was run. If no split of a run has an estimate, no clean time is shown.
+- A finisher **skipped controls** if a merged split took less than two thirds of its expected time, as
+  printed. They get no clean time, and follow the other finishers in their course's table.
+- Every other finisher with a **missing punch** is marked "missing punch". If one merged split misses
+  two or more controls and has no estimate, they're ordered with those who skipped controls.
+- Runners were **together** if they punched three controls in a row within 15 seconds of each other.
 
 ## Voiding a leg
 `--void 32-33` takes a leg off every finisher's time, as organizers do when a control was misplaced.
@@ -102,8 +142,6 @@ That's Eero's row from the CSV above, with his club. Other elements are ignored.
 - Anyone with no Result is left out, as is `DidNotStart`, `DidNotEnter`, `Cancelled` or `Inactive`.
   `DidNotFinish` means no finish. A `Disqualified` finisher is estimated as usual, but is marked in
   the table, and ordered with those who skipped controls.
-- **An export can't tell two starts or finishes apart.** They're all `start` and `finish`, so courses
-  that reach one control from different starts are taken to share that leg. For such a race, use a CSV.
 
 A control's clock may be wrong, so a **bad time** is set aside and becomes a missing punch. First goes
 each that's negative, 24 hours or more, or later than the runner's finish. Then go the fewest that
@@ -116,42 +154,57 @@ control code, a runner with several Results, or a runner who repeats an earlier 
 
 ## How it estimates
 A clean leg should take pace × difficulty. Python fits the two in turn with `statistics.median`, and
-then with `geometric_mean` over the times that look clean (src/fitter.py). Courses that go between
-the same two controls share their evidence about that leg.
+then with `geometric_mean` over the times that look clean (src/fitter.py). Its **evidence** is the
+unmerged splits of the finishers who have a pace, which takes three such splits on legs with enough finishers.
 
-The run-in, which is the leg that ends at the finish, is shared and judged like any other. But a slow
-course may be nearly as quick there as a fast one. So where other legs join two courses, directly or
-through further courses, those legs decide how their paces compare. The run-in joins the rest.
+Courses that go between the same two controls, in the same direction, share their evidence about that
+leg. That's also how their paces are compared, and it can be done more or less firmly:
 
-Where just one or two runners join two sets of courses, apart from the run-in, they decide how the sets
-compare, though the times can't settle it. So each set's run-in is then judged by its own runners' times,
-if at least three have one, and its difficulty may differ between the sets. Such a joining runner's
-mistake can still go unseen, or be charged to someone on a course of one or two runners. That includes a
-larger course where just one or two have usable times, because the rest missed a punch or gave up.
+- A **group** is made of legs that at least three runners join, apart from the run-in. Three are enough
+  to outvote one runner's mistake. A group usually covers one course, or several that share legs.
+- A **network** is made of all the groups that any evidence joins, even one runner's or just a run-in.
 
-Nothing compares legs that no finishers join, even through a run-in. So a runner is measured on just one
-set of joined legs: the one with most of the splits that could give them a pace, or in a tie, with the
-earliest. They need three there. A split with any leg outside it gets no estimate. If no other reason
-applies, its remark is "can't be compared with the other legs".
+Nothing compares the legs of different networks, so each runner is measured on just one. It's the one with
+most of the splits that could give them a pace, or in a tie, with the earliest, and they need three there.
+A split with any leg outside it gets no estimate. If no other reason applies, its remark is "can't be
+compared with the other legs".
 
-- A split is a **mistake** if it's at least 15 seconds and 15% over its expected time. All of that
-  excess is lost. Every other split counts toward the clean time just as it was run.
-- A leg needs **5 finishers** for an estimate, or the number given by `--min-finishers`.
-- A finisher **skipped controls** if a merged split took less than two thirds of its expected time, as
-  printed. They get no clean time, and follow the other finishers in their course's table. A small
-  shortcut can't be told from a failed punch, and a split with no estimate never counts as skipping.
-- Every other finisher with a **missing punch** is marked "missing punch". If one merged split misses
-  two or more controls and has no estimate, they're ordered with those who skipped controls. One missed
-  control may be a failed punch, so that runner keeps their place, even if they really cut it out.
-- Runners were **together** if they punched three controls in a row within 15 seconds of each other.
+The run-in needs care, because a slow course may be nearly as quick there as a fast one. So wherever other
+legs join two courses, directly or through further courses, those legs decide how their paces compare.
+The run-in only decides it for the rest.
 
-Times can't show everything. A runner who goes wrong on about half of their legs looks slow, and a
-leg where most runners go wrong looks hard, so those losses come out too low. Company is noted, but
-no time is adjusted for it.
+A run-in is normally judged like any other leg, by the times of everyone who ran it. But when just one or
+two runners join two groups, a mistake of theirs could make a whole group look slow there. Each group's
+run-in is then judged by its own runners' times, if at least three have one, so its difficulty may differ
+between the groups.
 
-If one course is relatively quick on the run-in, another's runners can all seem to lose time on the
-run-in itself. And if two courses share only a couple of other legs, and one is unusually quick on one
-of those, such as a road leg, its runners can still all seem to lose time on the other.
+## Limits
+**The times can't show everything about a run.**
+- A runner who goes wrong on about half of their legs looks slow, and a leg where most runners go wrong
+  looks hard, even if they ran as one pack. Those losses come out too low.
+- Company is noted, but no time is adjusted for it.
+- A small shortcut can't be told from a failed punch, and a split with no estimate never counts as
+  skipping. So a runner who missed one control can keep their place, even if they really cut it out.
+
+**Courses that share few legs are hard to compare.**
+- If one course is relatively quick on the run-in, another's runners can all seem to lose time on the
+  run-in itself.
+- If two courses share only a couple of other legs, and one is unusually quick on one of those, such as a
+  road leg, its runners can all seem to lose time on the other.
+- Where just one or two runners join two groups, a mistake of theirs can go unseen, or be charged to
+  someone on a course of one or two runners. That counts only those whose times are evidence, so it
+  includes a larger course where the rest missed a punch or gave up.
+- Where only run-ins join two groups, through one runner from each, a run-in mistake by either may be
+  charged to both.
+
+**Some faults in a file aren't noticed.**
+- An export can't tell two starts or finishes apart. They're all `start` and `finish`, so courses that
+  reach one control from different starts are taken to share that leg. For such a race, use a CSV.
+- If an export leaves out the control that a runner missed, they aren't marked, and can head the table.
+- A runner who is listed under two course names counts twice.
+- A spreadsheet's change to the times, such as `23:01` to `23:01:00`, isn't noticed if all are under 24 minutes.
+- A wrong clock that leaves the times in order can give false losses, with no warning.
+- One row in Windows-1252 garbles the other names in a UTF-8 file.
 
 ## How accurate it is
 That depends on the size of the field. It hasn't been tried on a real race's results, so these
@@ -200,9 +253,9 @@ the program works out. Reading the file's text, sorting the tables and printing 
 - A split has an expected time or a loss only if each of its legs had enough finishers. It's marked
   "too few finishers" just when one of them didn't.
 - A split with enough finishers gets an expected time if Python gave the runner a pace, and each of
-  its legs a difficulty, and put them all in the same set of joined legs. No other split gets one.
+  its legs a difficulty, and put them all in the same network. No other split gets one.
 - An expected time is that pace times the sum of those difficulties, rounded to a second. If Python gave
-  the runner's set of courses its own difficulty for a run-in, that's the one that's used.
+  the runner's group its own difficulty for a run-in, that's the one that's used.
 - A loss follows the 15-second and 15% rule, and is never negative or longer than its split.
 - Python's answer is refused if it has fewer or more paces than there are runners, or makes an
   expected time too large to hold (over 4 billion seconds). No other well-formed answer is refused,
@@ -236,20 +289,35 @@ That Python's answer is well formed, with numbers that are positive and finite, 
 call. An answer that can't be used gives no report, and exit code 1.
 
 ## What's only tested
-- The fit: that a leg with enough evidence gets a difficulty and a runner with enough splits gets a
-  pace, that the paces come back in the runners' order, and that neither slowness nor a leg shared
-  with a faster course is taken for a mistake, even when punches are missing. Among runners at even
-  paces, a lone mistake moves nobody's expected times, even on forked courses. If its runner is one of
-  just one or two who join two courses, it may move some. But nobody on either course is charged, or
-  said to have skipped controls, if three there have all their punches. How quick a course is on the
-  run-in moves no other leg's expected time, but for a tie that NOTES.md describes.
-- Which legs are joined, which set a runner is measured on, and when a set has its own run-in.
-- That no clean split is charged where everyone keeps an even pace, with every punch and at most one
-  mistake, if each course has five or more finishers and legs, and fewer than half go wrong on any leg.
-- Accuracy. A test fails if any figure in the table above gets much worse.
-- That an export with no bad times or disqualifications gives the same report as its CSV.
-- The rest of reading the file, the exit codes and printing the report. For a relay of 14,000
-  runners, a script checks every sheet's splits, losses and totals, every course's table, and the
-  company on 50 of the sheets. It checks the sheets and tables again with five legs void. The program
-  gets through that relay in 8 to 15 seconds. As an export of 48 MB it takes about a second more, and
-  350 MB of memory. The script fails if it takes twice as long.
+Tests check these on examples and made-up races, but nothing proves them.
+
+- A leg with enough evidence gets a difficulty, a runner with enough splits gets a pace, and the paces
+  come back from Python in the runners' order.
+- Neither slowness nor a leg shared with a faster course is taken for a mistake, even when punches are missing.
+- Among runners at even paces, a lone mistake moves nobody's expected times, even on forked courses. If
+  its runner is one of just one or two who join two courses, it may move some. But nobody on either course
+  is charged, or said to have skipped controls, if three there have all their punches.
+- No clean split is charged where everyone keeps an even pace, with every punch and at most one mistake,
+  if each course has five or more finishers and legs, and fewer than half go wrong on any leg.
+- How quick a course is on the run-in moves no other leg's expected time, unless the run-in has to break
+  a tie between two runners who join two groups.
+- Legs form groups and networks as described above, and each runner is measured on the right network and
+  judged by the right run-in.
+- The estimates are about as accurate as the table above says. A test fails if any figure gets much worse.
+- An export with no bad times or disqualifications gives the same report as its CSV.
+
+The rest of reading the file, the exit codes and printing the report are only tested too. For a relay of
+14,000 runners, a script checks every sheet's splits, losses and totals, every course's table, and the
+company on 50 of the sheets. It checks the sheets and tables again with five legs void. The program
+gets through that relay in 8 to 15 seconds. As an export of 48 MB it takes about a second more, and
+350 MB of memory. The script fails if the export takes twice as long as the CSV.
+
+## Working on it
+src/main.stet reads the file with results.stet, judges each split with estimates.stet, and prints with
+report.stet. NOTES.md has the rules that a change has to keep, and these two commands check it:
+
+    stet prove --thorough
+    stet test --thorough --scripts
+
+A module's own tests are beside it. The tests in src/fit/ judge Python's fit, those in src/end_to_end/ run
+the whole command, and the scripts in test/ run the built program.
