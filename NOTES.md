@@ -57,7 +57,7 @@ README.md explains the terms.
 
 **Company**
 - The start and the finish count as controls, and a missing punch ends a stretch.
-- There are no dates, so punches that are a whole day apart count as together.
+- A start of 0:00 is midnight. There are no dates, so punches that are a whole day apart count as together.
 - A line names at most four runners, each once, and counts the rest. If a loop takes 30 seconds or less, a
   runner can match two of a companion's laps, and those are separate stretches, which may overlap.
 
