@@ -225,9 +225,9 @@ def firm_groups(evidence):
 def group_from(number, first_leg, evidence, times_on, reached):
     """Returns the group that grows from this leg, without the legs that others have reached.
 
-    Rounds of medians can't mend a wrong scale between two sets of runners, such as two courses,
-    or those who missed different punches. Each set's own legs outvote a shared one, which then
-    looks like a mistake by everyone in one set. So the legs are put on one scale first, one at a
+    Rounds of medians can't mend a wrong scale between the runners of two courses, or between those
+    who missed different punches. Each side's own legs outvote a shared one, which then looks like
+    a mistake by everyone on one side. So the legs are put on one scale first, one at a
     time. The next is always the leg with the most witnesses, who are those of its runners that have
     a pace so far. The group ends when they're too few to outvote a mistake.
     """
